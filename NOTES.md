@@ -1,0 +1,24 @@
+# Notes
+
+## Open questions about the spec
+- **Does merging two windows keep their union or their overlap?** Their overlap. A union could put
+  a fire time outside a timer's own window, which the spec forbids.
+- **Does the tree see all the timers at once?** No. It takes them one at a time, as an event loop
+  would, and never moves a timer to another group. So it may wake more often than the best
+  schedule.
+- **What if the deadline plus the slack doesn't fit in 64 bits?** There is no such timer, and no
+  options can generate one.
+
+## Rules that must always hold
+1. A rounded timer never fires before its soft deadline, or after that plus its slack.
+2. A rounded timer fires on the coarsest boundary in its window: no time there has more trailing
+   zero bits.
+3. The fast rounding gives the same expiry as clearing bits one at a time.
+4. The tree gives every timer a fire time inside its own window.
+5. The wakeups that are reported are the number of different fire times.
+6. The comparison is fair: both approaches get the same timers, and the same options give the same
+   timers on every run.
+
+## Other rules
+- A window includes both of its ends, so two windows that only touch can share a wakeup.
+- Time 0 has 64 trailing zero bits, so a timer whose deadline is 0 rounds to 0.
