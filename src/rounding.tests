@@ -1,0 +1,31 @@
+const last_time = u64.max_value()
+const top_bit = u64(1) << 63
+
+fn expect_rounding(deadline: u64, slack: u64, expected: u64) {
+  expect round_bit_by_bit(Timer { deadline, slack }) == expected
+}
+
+test "an expiry moves to the coarsest boundary that its slack reaches" {
+  expect_rounding(1000, 0, 1000)
+  expect_rounding(1000, 7, 1000)
+  expect_rounding(1000, 8, 1008)
+  expect_rounding(1000, 23, 1008)
+  expect_rounding(1000, 24, 1024)
+  expect_rounding(1024, 1023, 1024)
+  expect_rounding(1024, 1024, 2048)
+}
+
+test "windows at the ends of the clock" {
+  expect_rounding(0, each(0, 1, last_time), 0)
+  expect_rounding(1, last_time - 1, top_bit)
+  expect_rounding(top_bit - 1, 1, top_bit)
+  expect_rounding(top_bit, top_bit - 1, top_bit)
+  expect_rounding(last_time - 2, 2, last_time - 1)
+  expect_rounding(last_time, 0, last_time)
+}
+
+test "matches a search of the whole window" (deadline: u32, slack: u8) {
+  window = List.filled_by(Int(slack) + 1, offset => u64(deadline) + u64(offset))
+  coarsest = window.max_by(time => time.trailing_zeros()) else panic("a window isn't empty")
+  expect_rounding(deadline, slack, coarsest)
+}

@@ -1,0 +1,12 @@
+// A timer may fire at any time in its window, from its soft deadline to that plus its slack.
+// Times are in nanoseconds.
+
+pub data Timer { deadline: u64, slack: u64 } where slack <= u64.max_value() - deadline
+
+// The last time in the timer's window.
+pub fn Timer.latest(self) -> u64 { @deadline + @slack }
+
+// The rule that every fire time has to meet. It's written out so as not to rely on `latest`.
+pub spec fn is_in_window(timer: Timer, time: u64) -> Bool {
+  timer.deadline <= time <= timer.deadline + timer.slack
+}
