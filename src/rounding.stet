@@ -56,3 +56,47 @@ pub fn round_bit_by_bit(timer: Timer) -> u64 {
 
   expiry
 }
+
+// Clearing bits never goes below the deadline, as long as it spares the highest bit in which
+// `latest` and `deadline - 1` differ.
+proof fn can_clear_below(deadline: u64, latest: u64, bit: Int) {
+  require 0 < deadline <= latest, 0 <= bit < ((deadline - 1) ^ latest).bit_width()
+  claim latest & (u64.max_value() <<% bit) >= deadline by { cases bit }
+}
+
+// One pass of the reference adds one bit to those that are cleared.
+proof fn clears_one_more(time: u64, bit: Int) {
+  require 0 < bit < 64
+  claim (time & (u64.max_value() <<% (bit - 1))) & ~(u64(1) << (bit - 1))
+    == time & (u64.max_value() <<% bit) by bits
+}
+
+// Finds the bit at which the reference would stop, with no loop. It's the highest bit in which the
+// end of the window differs from the time just before the window.
+pub inline fn round(timer: Timer) -> u64 {
+  claim same as round_bit_by_bit
+
+  if timer.deadline == 0 { return 0 }  // There's no time before this window.
+  latest = timer.latest()
+  stop_bit = ((timer.deadline - 1) ^ latest).bit_width() - 1
+
+  // The reference clears each bit below that one, and then can't clear that one.
+  prove every bit in 0..stop_bit + 1 {
+    round_bit_by_bit.after(bit).expiry == latest & (u64.max_value() <<% bit)
+  } by {
+    can_clear_below(timer.deadline, latest, bit)
+    if bit > 0 { clears_one_more(latest, bit) }
+  }
+
+  latest & (u64.max_value() <<% stop_bit)
+}
+
+// Returns each timer's fire time.
+pub simd fn fire_times(timers: [Timer]) -> List<u64> {
+  claim result.size == timers.size
+  claim every i in 0..timers.size { is_in_window(timers[i], result[i]) }
+  claim every i in 0..timers.size { is_coarsest(timers[i], result[i]) }
+  claim never panics
+
+  timers.map(timer => round(timer))
+}

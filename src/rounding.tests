@@ -3,6 +3,7 @@ const top_bit = u64(1) << 63
 
 fn expect_rounding(deadline: u64, slack: u64, expected: u64) {
   expect round_bit_by_bit(Timer { deadline, slack }) == expected
+  expect round(Timer { deadline, slack }) == expected
 }
 
 test "an expiry moves to the coarsest boundary that its slack reaches" {
@@ -28,4 +29,22 @@ test "matches a search of the whole window" (deadline: u32, slack: u8) {
   window = List.filled_by(Int(slack) + 1, offset => u64(deadline) + u64(offset))
   coarsest = window.max_by(time => time.trailing_zeros()) else panic("a window isn't empty")
   expect_rounding(deadline, slack, coarsest)
+}
+
+test "windows that start or end beside each power of two" {
+  var times = List<u64>()
+  for bit in 0..64 {
+    times.extend([(u64(1) << bit) - 1, u64(1) << bit, (u64(1) << bit) + 1])
+  }
+
+  for deadline in times {
+    for latest in times.filter(time => time >= deadline) {
+      timer = Timer { deadline, slack: latest - deadline }
+      expect round(timer) == round_bit_by_bit(timer)
+    }
+  }
+}
+
+test "a list of timers is rounded in order" (timers: List<Timer>) {
+  expect fire_times(timers) == timers.map(timer => round_bit_by_bit(timer))
 }
