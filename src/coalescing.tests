@@ -1,0 +1,75 @@
+import random
+
+fn timer_for(start: u64, end: u64) -> Timer { Timer { deadline: start, slack: end - start } }
+
+fn coalesce(windows: [(u64, u64)]) -> List<u64> {
+  fire_times(windows.map(((start, end)) => timer_for(start, end)))
+}
+
+// The same policy with no tree: it keeps each group's members, and tries every group.
+fn model(timers: [Timer]) -> List<u64> {
+  var groups = List<List<Timer>>(), joined = List<Int>()
+  for timer in timers {
+    open = List
+      .filled_by(groups.size, i => i)
+      .filter(
+        i => groups[i].all(
+          member => member.deadline <= timer.latest() and timer.deadline <= member.latest()
+        )
+      )
+    group = open.min_by(i => first_end(groups[i])) else groups.size
+    if group == groups.size { groups.push([]) }
+    groups[group].push(timer)
+    joined.push(group)
+  }
+
+  joined.map(group => first_end(groups[group]))
+}
+
+fn first_end(members: [Timer]) -> u64 {
+  members.map(member => member.latest()).min() else panic("a group isn't empty")
+}
+
+expect coalesce([]) == []
+
+test "windows that overlap or touch fire together, and others don't" {
+  expect coalesce([(10, 20), (15, 30)]) == [20, 20]
+  expect coalesce([(15, 30), (10, 20)]) == [20, 20]
+  expect coalesce([(10, 20), (20, 30)]) == [20, 20]
+  expect coalesce([(20, 30), (10, 20)]) == [20, 20]
+  expect coalesce([(10, 20), (21, 30)]) == [20, 30]
+  expect coalesce([(7, 7), (7, 7)]) == [7, 7]
+}
+
+test "a chain of overlaps doesn't stretch a group past a member's window" {
+  expect coalesce([(10, 20), (18, 30), (28, 40)]) == [20, 20, 40]
+}
+
+test "a timer that overlaps several groups joins the earliest" {
+  expect coalesce([(30, 40), (10, 20), (0, 100)]) == [40, 20, 20]
+}
+
+test "windows at the ends of the clock" {
+  last = u64.max_value()
+  expect coalesce([(0, last), (last, last), (0, 0), (last - 1, last)]) == [last, last, 0, last]
+}
+
+test "matches the model on any timers" (timers: List<Timer>) {
+  expect fire_times(timers) == model(timers)
+}
+
+test "matches the model on crowded timers" (pairs: List<(u8, u8)>) {
+  timers = pairs.map(((deadline, slack)) => Timer { deadline, slack: slack % 16 })
+  expect fire_times(timers) == model(timers)
+}
+
+test "matches the model when the tree has several levels" {
+  var rng = random.new(each(1, 2))
+  max_slack = each(0, 10, 100)
+  timers = List.filled_by(1500, _ => Timer {
+    deadline: u64(rng.below(20_000)),
+    slack: u64(rng.between(0, max_slack)),
+  })
+
+  expect fire_times(timers) == model(timers)
+}
