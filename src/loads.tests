@@ -1,0 +1,44 @@
+const sample = Shape { timers: 10_000, span: 1_000_000_000, min_slack: 3, max_slack: 7, seed: 1 }
+
+fn expect_within(load: Load, shape: Shape) {
+  timers = generate(load, shape)
+  expect timers.size == shape.timers
+  for timer in timers {
+    expect timer.deadline < shape.span and shape.min_slack <= timer.slack <= shape.max_slack
+  }
+}
+
+test "timers stay within the shape" (load: Load, shape: Shape) {
+  expect_within(load, Shape { ..shape, timers: shape.timers % 50 + 1 })
+}
+
+test "the shortest and longest spans and slacks" {
+  most = Int.max_value()
+  span = each(1, 99, 101, most)
+  (min_slack, max_slack) = each((0, 0), (0, most), (1, most), (most, most))
+  expect_within(each(Load.all), Shape { timers: 300, span, min_slack, max_slack, seed: 1 })
+}
+
+test "the seed decides the timers" {
+  load = each(Load.all)
+  expect generate(load, sample) == generate(load, sample)
+  expect generate(load, sample) != generate(load, Shape { ..sample, seed: 2 })
+}
+
+test "every slack in the range is used" {
+  expect Set.of(generate(:uniform, sample).map(timer => Int(timer.slack)))
+    == Set.of([3, 4, 5, 6, 7])
+}
+
+test "bursts fill their share of each period" {
+  (load, percent) =
+    each((Load.bursty, 0.1), (:clustered, 1.0), (:loose, 10.0), (:patchy, 50.0), (:uniform, 100.0))
+  period: u64 = 10_000_000
+  bursts = generate(load, sample).map(timer => timer.deadline).group_by(time => time / period)
+  expect bursts.size == 100
+  for _, deadlines in bursts {
+    times = deadlines.sorted()
+    filled = 100.0 * F64(times[times.size - 1] - times[0]) / F64(period)
+    expect 0.85 * percent <= filled <= percent
+  }
+}
