@@ -1,0 +1,18 @@
+test "each count comes from its own approach" {
+  // Rounding uses 2, 4, 16, 18, 100, 104 and 108. The tree uses 3, 17, 102, 104 and 108, where a
+  // schedule that knew all the timers would use 3, 17, 102 and 106.
+  windows: List<(u64, u64)> = [
+    (102, 104),
+    (104, 106),
+    (100, 102),
+    (106, 108),
+    (1, 3),
+    (3, 5),
+    (2, 3),
+    (2, 4),
+    (15, 17),
+    (17, 19),
+  ]
+  timers = windows.map(((start, end)) => Timer { deadline: start, slack: end - start })
+  expect count_wakeups(timers) == WakeupCounts { unmerged: 9, rounding: 7, tree: 5, fewest: 4 }
+}
