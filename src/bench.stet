@@ -1,4 +1,5 @@
 // Runs both approaches on one load.
+import extra/timing
 import ./coalescing
 import ./loads { Load, Shape }
 import ./rounding
@@ -8,11 +9,14 @@ import ./wakeups
 // `unmerged` is what the timers would need if each fired at its soft deadline.
 pub data WakeupCounts { unmerged: Size, rounding: Size, tree: Size, fewest: Size }
 
-pub data Measurement { load: Load, wakeups: WakeupCounts }
+// How long each approach takes to give all of a load's timers their fire times.
+pub data Timings { rounding: timing.Case, tree: timing.Case }
 
-pub fn measure(load: Load, shape: Shape) -> Measurement {
+pub data Measurement { load: Load, wakeups: WakeupCounts, timings: Timings }
+
+pub fn measure(load: Load, shape: Shape, time_per_case: Duration) -> Measurement {
   timers = loads.generate(load, shape)
-  Measurement { load, wakeups: count_wakeups(timers) }
+  Measurement { load, wakeups: count_wakeups(timers), timings: time_both(timers, time_per_case) }
 }
 
 fn count_wakeups(timers: [Timer]) -> WakeupCounts {
@@ -21,5 +25,19 @@ fn count_wakeups(timers: [Timer]) -> WakeupCounts {
     rounding: wakeups.count(rounding.fire_times(timers)),
     tree: wakeups.count(coalescing.fire_times(timers)),
     fewest: wakeups.fewest(timers),
+  }
+}
+
+// The two take turns in each round, so a busy moment on the machine slows both.
+fn time_both(timers: [Timer], time_per_case: Duration) -> Timings {
+  inputs = timing.inputs([timers])
+  report = timing.run(timing.Options { time_per_case }, (edit bench) => {
+    bench.time("rounding", inputs, batch => rounding.fire_times(batch))
+    bench.time("tree", inputs, batch => coalescing.fire_times(batch))
+  })
+
+  Timings {
+    rounding: report.get("rounding") else panic("rounding was timed"),
+    tree: report.get("tree") else panic("the tree was timed"),
   }
 }

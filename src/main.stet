@@ -15,10 +15,12 @@ data Options {
   min_slack: NanoDuration = NanoDuration.of(50us),  // the least slack that a timer has
   max_slack: NanoDuration = NanoDuration.of(1ms),   // the most slack that a timer has
   seed: u64 = 1,                                    // the same seed gives the same timers
+  time: Duration = 500ms,                           // how long to time each approach on each load
 }
   where span.ns > 0, "--span must be above 0",
     min_slack.ns >= 0, "--min-slack can't be negative",
-    min_slack.ns <= max_slack.ns, "--min-slack is above --max-slack"
+    min_slack.ns <= max_slack.ns, "--min-slack is above --max-slack",
+    time > 0s, "--time must be above 0"
 
 Options is cli.Cli {
   load as "--load",
@@ -42,8 +44,9 @@ fn Options.includes(self, load: Load) -> Bool { @load.is_empty() or @load.has(lo
 fn main() -> u8 {
   options = cli.read<Options>("slack-bench") catch e { return cli.report(e) }
   shape = options.shape()
-  measurements =
-    Load.all.filter(load => options.includes(load)).map(load => bench.measure(load, shape))
+  measurements = Load.all
+    .filter(load => options.includes(load))
+    .map(load => bench.measure(load, shape, options.time))
   io.write_stdout(report.text(shape, measurements)) catch e {
     return io.report(1, "slack-bench: the report was lost: {e}")
   }

@@ -1,4 +1,5 @@
-// These tests run the real main on a simulated machine.
+// These tests run the real main on a simulated machine. Its clock stands still while the program
+// computes, so every timing is 0 here, and test/run.sh checks real ones.
 import server/scenarios { CommandResult, run_command }
 
 fn with_tool(scene: fn()) { scenarios.run(main, autostart: false, scene) }
@@ -15,6 +16,14 @@ test "the report has a row for each load" with scenarios {
     patchy        2,000       587   384     347           1.53
     uniform       2,000       739   520     456           1.42
 
+    Nanoseconds per timer
+    load       rounding  spread  tree  spread  rounding is
+    bursty         0.00    0.0%  0.00    0.0%  too short to tell
+    clustered      0.00    0.0%  0.00    0.0%  too short to tell
+    loose          0.00    0.0%  0.00    0.0%  too short to tell
+    patchy         0.00    0.0%  0.00    0.0%  too short to tell
+    uniform        0.00    0.0%  0.00    0.0%  too short to tell
+
     """
   with_tool(() => {
     expect run_command("--timers 2000 --span 200ms --seed 7") == CommandResult { stdout: expected }
@@ -29,6 +38,11 @@ test "chosen loads run once each, from bursty to uniform" with scenarios {
     load     unmerged  rounding  tree  fewest  rounding/tree
     bursty          1         1     1       1           1.00
     uniform         1         1     1       1           1.00
+
+    Nanoseconds per timer
+    load     rounding  spread  tree  spread  rounding is
+    bursty       0.00    0.0%  0.00    0.0%  too short to tell
+    uniform      0.00    0.0%  0.00    0.0%  too short to tell
 
     """
   with_tool(() => {
@@ -45,6 +59,7 @@ table Mistake    | arguments: Str                      | message: Str {
   huge_slack     | "--max-slack 9223372036854775808ns" | "--max-slack isn't valid"
   negative_slack | "--min-slack -1ns"                  | "--min-slack can't be negative"
   crossed_slack  | "--min-slack 2ms --max-slack 1ms"   | "--min-slack is above --max-slack"
+  no_time        | "--time 0s"                         | "--time must be above 0"
   unknown_load   | "--load x"                          | "--load has to be one of bursty, clustered, loose, patchy, uniform"
 }
 

@@ -1,11 +1,17 @@
 // Lays out the measurements as text.
 import time { NanoDuration }
 import unicode
+import extra/timing
 import ./bench { Measurement }
 import ./loads { Shape }
 
 pub fn text(shape: Shape, measurements: [Measurement]) -> Text {
-  "{heading(shape)}\n\nWakeups\n{wakeup_table(measurements)}"
+  sections: List<Text> = [
+    "{heading(shape)}\n",
+    "Wakeups\n{wakeup_table(measurements)}",
+    "Nanoseconds per timer\n{timing_table(measurements, shape.timers)}",
+  ]
+  sections.join("\n")
 }
 
 fn heading(shape: Shape) -> Text {
@@ -32,3 +38,26 @@ fn wakeup_table(measurements: [Measurement]) -> Text {
 
   unicode.format_table(rows, [:left, :right, :right, :right, :right, :right])
 }
+
+fn timing_table(measurements: [Measurement], timers: Int) -> Text {
+  var rows: List<List<Text>> = [["load", "rounding", "spread", "tree", "spread", "rounding is"]]
+  for measurement in measurements {
+    timings = measurement.timings
+    rows.push([
+      measurement.load.name,
+      time_per_timer(timings.rounding, timers),
+      spread(timings.rounding),
+      time_per_timer(timings.tree, timers),
+      spread(timings.tree),
+      "{timings.rounding.compare(timings.tree)}",
+    ])
+  }
+
+  unicode.format_table(rows, [:left, :right, :right, :right, :right, :left])
+}
+
+fn time_per_timer(case: timing.Case, timers: Int) -> Text {
+  (case.median() / F64(timers)).to_fixed(2)
+}
+
+fn spread(case: timing.Case) -> Text { "{(100.0 * case.relative_spread()).to_fixed(1)}%" }

@@ -12,8 +12,18 @@ check_wakeups() {
   ' || { echo "wrong wakeups:"; cat "$1"; exit 1; }
 }
 
+# Checks that a report has five rows of timings, and that none of the work was optimized away.
+check_timings() {
+  awk '
+    /^Nanoseconds per timer/ { inside = 1; getline; next }
+    inside { rows += 1; if ($2 < 0.05 || $4 < 0.05) wrong = 1 }
+    END { exit wrong || rows != 5 }
+  ' "$1" || { echo "wrong timings:"; cat "$1"; exit 1; }
+}
+
 "$PROGRAM" > default
 check_wakeups default
+check_timings default
 
 # With no slack, hardly any timers merge, so the tree is as large as it gets.
 "$PROGRAM" --timers 1000000 --min-slack 0s --max-slack 0s --load uniform > large
@@ -23,5 +33,5 @@ tr -d , < large | awk '
 ' || { echo "with no slack, all the counts should be equal:"; cat large; exit 1; }
 
 longest=9223372036854775807ns
-"$PROGRAM" --span $longest --min-slack 0s --max-slack $longest > extreme
+"$PROGRAM" --span $longest --min-slack 0s --max-slack $longest --time 10ms > extreme
 check_wakeups extreme
