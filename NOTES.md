@@ -22,3 +22,13 @@
 ## Other rules
 - A window includes both of its ends, so two windows that only touch can share a wakeup.
 - Time 0 has 64 trailing zero bits, so a timer whose deadline is 0 rounds to 0.
+- A timer that overlaps several groups joins the earliest. A group fires at the end of its window.
+- All of a load's timers are set before any fires, in random order, and none is canceled.
+- Deadlines are from 0 up to, but not including, `--span`. Each slack is drawn evenly from
+  `--min-slack` to `--max-slack`, both included.
+- The span and the slacks are whole nanoseconds below 2^63. A fraction of a nanosecond is dropped.
+- Loads are reported once each, from bursty to uniform, however `--load` names them. Leaving one
+  out doesn't change another's timers.
+- A load that's too slow to fit in `--time` still gets six rounds, so it takes longer.
+- The exit code is 2 for a wrong option, 1 if the report can't be written, and 102 if the timers
+  don't fit in memory.
