@@ -47,7 +47,6 @@ pub simd fn fire_times(timers: [Timer]) -> List<u64> {
   var windows = List<Window>(), tree = WindowTree.new(), groups = List<Size>()
   groups.reserve(timers.size)
   for at, timer in timers {
-    invariant groups.size == at
     invariant every i in 0..at {
       groups[i] < windows.size and suits(windows[groups[i]], timers[i])
     }

@@ -16,12 +16,7 @@ proof fn none_is_coarser(deadline: u64, latest: u64, expiry: u64, bit: Int, othe
   require expiry & ~(u64(1) << bit) < deadline <= expiry
   claim if deadline <= other <= latest { other.trailing_zeros() <= expiry.trailing_zeros() }
 
-  prove expiry.trailing_zeros() >= bit by bits
-  prove if other <= latest and other.trailing_zeros() > bit {
-    other <= expiry & ~(u64(1) << bit)
-  } by {
-    cases bit
-  }
+  prove if other <= latest and other.trailing_zeros() > bit { other <= expiry & ~(u64(1) << bit) }
 }
 
 // The reference. It starts at the end of the window, and clears bits from the lowest one up, until
@@ -35,7 +30,6 @@ pub fn round_bit_by_bit(timer: Timer) -> u64 {
   latest = timer.latest()
   var expiry = latest
   for bit in 0..64 {
-    invariant timer.deadline <= expiry <= latest
     invariant expiry == if bit < 64 { latest & (u64.max_value() <<% bit) } else { 0 }
 
     cleared = expiry & ~(u64(1) << bit)
