@@ -29,6 +29,7 @@
 - The span and the slacks are whole nanoseconds below 2^63. A fraction of a nanosecond is dropped.
 - Loads are reported once each, from bursty to uniform, however `--load` names them. Leaving one
   out doesn't change another's timers.
-- A load that's too slow to fit in `--time` still gets six rounds, so it takes longer.
+- After a warm-up, each approach is timed in whole rounds until it has had `--time`. A load that's
+  too slow to fit in that still gets six rounds, so it takes longer.
 - The exit code is 2 for a wrong option, 1 if the report can't be written, and 102 if the timers
   don't fit in memory.

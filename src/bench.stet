@@ -1,5 +1,6 @@
 // Runs both approaches on one load.
 import extra/timing
+import ./budget { Budget }
 import ./coalescing
 import ./loads { Load, Shape }
 import ./rounding
@@ -31,9 +32,12 @@ fn count_wakeups(timers: [Timer]) -> WakeupCounts {
 // The two take turns in each round, so a busy moment on the machine slows both.
 fn time_both(timers: [Timer], time_per_case: Duration) -> Timings {
   inputs = timing.inputs([timers])
+  var for_rounding = Budget.new(time_per_case), for_tree = Budget.new(time_per_case)
   report = timing.run(timing.Options { time_per_case }, (edit bench) => {
-    bench.time("rounding", inputs, batch => rounding.fire_times(batch))
-    bench.time("tree", inputs, batch => coalescing.fire_times(batch))
+    for_rounding.run_round(
+      () => bench.time("rounding", inputs, batch => rounding.fire_times(batch))
+    )
+    for_tree.run_round(() => bench.time("tree", inputs, batch => coalescing.fire_times(batch)))
   })
 
   Timings {
