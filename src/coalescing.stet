@@ -1,58 +1,53 @@
 // Merges timers whose windows overlap into groups, each of which fires at one time.
+import cpu/simd512
 import ./timer { Timer, is_in_window }
-import ./window_tree { WindowTree }
+import ./window_tree { WindowTree, first_leaf }
 
-// The times that suit every timer in a group.
-type Window { start: u64, end: u64 }
-
-// The timer can fire at any time in the window, and there is such a time.
-spec fn suits(window: Window, timer: Timer) -> Bool {
-  timer.deadline <= window.start <= window.end <= timer.deadline + timer.slack
-}
+// A large tree mostly waits for memory. So leaves are looked up for a batch of timers at once, and
+// each is prefetched some timers before its turn. That changes no timer's group.
+const batch_size = 64
+const lead = 8
 
 // Adds a timer to the earliest group whose window overlaps its own, and shrinks that window to the
-// overlap. If there's none, it starts a group. Returns the group's position in `windows`.
-//
-// The tree only suggests a group. The overlap is tested here, so the claims don't rely on it.
-inline fn join_group(edit windows: List<Window>, edit tree: WindowTree, timer: Timer) -> Size {
-  claim result < windows.size and suits(windows[result], timer)
-  claim windows.size >= (old windows).size
-  claim every group, before in old windows {
-    windows[group] == before
-      or before.start <= windows[group].start <= windows[group].end <= before.end
+// overlap. If there's none, it starts a group. Returns the group.
+inline fn join_group(edit tree: WindowTree, timer: Timer, leaf_guess: Size) -> Size {
+  place = tree.first_reaching(timer.deadline, leaf_guess)
+  if tree.window_at(place) is some(window) and window.deadline <= timer.latest() {
+    (start, end) = (max(window.deadline, timer.deadline), min(window.latest(), timer.latest()))
+    return tree.shrink(place, Timer { deadline: start, slack: end - start })
   }
 
-  latest = timer.latest()
-  if tree.first_reaching(timer.deadline) is some(entry) {
-    window = windows[entry.group]
-    overlap = Window { start: max(window.start, timer.deadline), end: min(window.end, latest) }
-    if overlap.start <= overlap.end {
-      windows[entry.group] = overlap
-      tree.set_end(entry, overlap.end)
-      return entry.group
-    }
-  }
-
-  tree.insert(latest, windows.size)
-  windows.push(Window { start: timer.deadline, end: latest })
-  windows.size - 1
+  tree.insert(place, timer)
 }
 
 // Takes the timers in the order given, and returns each one's fire time, which is the end of its
 // group's window once all of them have joined.
 pub simd fn fire_times(timers: [Timer]) -> List<u64> {
-  claim result.size == timers.size
-  claim every i in 0..timers.size { is_in_window(timers[i], result[i]) }
+  tested claim result.size == timers.size
+  tested claim every i in 0..timers.size { is_in_window(timers[i], result[i]) }
 
-  var windows = List<Window>(), tree = WindowTree.new(), groups = List<Size>()
-  groups.reserve(timers.size)
-  for at, timer in timers {
-    invariant every i in 0..at {
-      groups[i] < windows.size and suits(windows[groups[i]], timers[i])
+  simd512.enable()
+  var tree = WindowTree.new(timers.size)
+
+  // Each item is the timer's group at first, and its fire time in the end.
+  var times = List<u64>()
+  times.reserve(timers.size)
+
+  // The leaves for the timers from `start` on.
+  var guesses: [Size; batch_size + lead] = [first_leaf; batch_size + lead]
+  for start in 0..timers.size by batch_size {
+    rest = timers[start..]
+    ahead = rest[min(lead, rest.size)..].first_items(batch_size)
+    tree.find_leaves(ahead, edit guesses[lead..lead + ahead.size])
+    for i, timer in rest.first_items(batch_size) {
+      tree.prefetch(guesses[i + lead])
+      times.push(u64(join_group(edit tree, timer, guesses[i])))
     }
 
-    groups.push(join_group(edit windows, edit tree, timer))
+    guesses.copy_items(batch_size, 0, lead)
   }
 
-  groups.map(group => windows[group].end)
+  ends = tree.ends()
+  for edit time in times { time = ends[Int(time)] }
+  times
 }

@@ -1,4 +1,5 @@
 import random
+import ./loads { Load, Shape }
 
 fn timer_for(start: u64, end: u64) -> Timer { Timer { deadline: start, slack: end - start } }
 
@@ -72,4 +73,41 @@ test "matches the model when the tree has several levels" {
   })
 
   expect fire_times(timers) == model(timers)
+}
+
+// The same policy with a sorted list for a tree, which is quick enough for whole loads.
+fn list_model(timers: [Timer]) -> List<u64> {
+  var windows = List<(u64, u64)>(), in_order = List<Int>(), joined = List<Int>()
+  for timer in timers {
+    at = in_order.partition_point(group => windows[group].1 < timer.deadline)
+    if at == in_order.size or windows[in_order[at]].0 > timer.latest() {
+      in_order.insert(at, windows.size)
+      windows.push((timer.deadline, timer.latest()))
+    }
+
+    (start, end) = windows[in_order[at]]
+    windows[in_order[at]] = (max(start, timer.deadline), min(end, timer.latest()))
+    joined.push(in_order[at])
+  }
+
+  joined.map(group => windows[group].1)
+}
+
+test "matches the list model on the bench's own loads" {
+  shape = Shape { timers: 20_000, span: 2_000_000_000, min_slack: 0, max_slack: 100_000, seed: 1 }
+  timers = loads.generate(each(Load.all), shape)
+  expect fire_times(timers) == list_model(timers)
+}
+
+test "matches the list model at any density, in any order" (seed: u64, count: u8, order: u8) {
+  var rng = random.new(seed)
+  (span, max_slack) = (1 << rng.between(4, 18), 1 << rng.below(10))
+  var timers = List.filled_by(11 * Int(count), _ => Timer {
+    deadline: u64(rng.below(span)),
+    slack: u64(rng.below(max_slack)),
+  })
+
+  if order % 4 >= 2 { timers.sort_by(timer => timer.deadline) }
+  if order % 4 == 3 { timers.reverse() }
+  expect fire_times(timers) == list_model(timers)
 }

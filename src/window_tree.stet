@@ -1,111 +1,207 @@
-// A B-tree that finds the windows of groups of timers. Those windows never overlap, so their ends
-// alone put them in order, and a node needs no note of the latest end below it.
+// A B+ tree of the windows of groups of timers. Those windows never overlap, so their ends alone
+// put them in order, and a branch needs no note of the latest end below it.
+//
+// A window is kept as a Timer, whose deadline is the window's start.
+import hint
+import ./timer { Timer }
 
-const node_width = 16
-const max_entries = node_width - 1
-const middle = max_entries / 2
+// A node is split as soon as it has one item fewer than its width.
+const leaf_width = 32
+const branch_width = 16
 
-// Fills the unused part of `ends`. No time is above it, so a search can ignore the node's size.
-const padding = u64.max_value()
+// Fills the unused part of a node. No time is after it, so a search can ignore the node's size.
+const last_time = u64.max_value()
+const padding = Timer { deadline: last_time, slack: 0 }
 
-type EntryCount = Int where 0 <= it <= max_entries
-
-// Entry i is `ends[i]` with `groups[i]`. It comes after all of child i, and before child i + 1.
-type Node {
-  ends: [u64; node_width] = [padding; node_width],
-  groups: [Size; max_entries] = [0; max_entries],
-  children: [Size; node_width] = [0; node_width],
-  size: EntryCount = 0,
+type Leaf {
+  windows: [Timer; leaf_width] = [padding; leaf_width],
+  groups: [Size; leaf_width - 1] = [0; leaf_width - 1],
+  size: u32 = 0,
 }
 
-// Every leaf is `height` levels below the root.
-pub type WindowTree { nodes: List<Node>, root: Size, height: Size }
-
-// Where a group is in the tree, until the next insertion.
-pub type Entry { pub readonly group: Size, node: Size, slot: Size }
-
-pub fn WindowTree.new() -> WindowTree { WindowTree { nodes: [Node {}], root: 0, height: 0 } }
-
-// Finds the earliest window that ends at `time` or later.
-pub inline fn WindowTree.first_reaching(self, time: u64) -> Entry? {
-  var at = @root, found: (Size, Size)? = none
-  for _ in 0..=@height {
-    node = @nodes[at]
-    slot = node.count_before(time)
-    if slot < node.size { found = (at, slot) }
-    at = node.children[slot]
-  }
-
-  (node, slot) = try found
-  Entry { group: @nodes[node].groups[slot], node, slot }
+// `fences[i]` is the end of the last window below `children[i]`. The last child has no fence.
+type Branch {
+  fences: [u64; branch_width] = [last_time; branch_width],
+  children: [Size; branch_width - 1] = [0; branch_width - 1],
+  size: u32 = 1,
 }
 
-// Records that a window has shrunk. It overlaps no other, so the order stays the same.
-pub inline fn WindowTree.set_end(edit self, entry: Entry, end: u64) {
-  @nodes[entry.node].ends[entry.slot] = end
+// Every leaf is `height` levels below the root. Groups are numbered in the order of insertion.
+pub type WindowTree {
+  leaves: List<Leaf>,
+  branches: List<Branch> = [],
+  root: Size = 0,
+  height: Size = 0,
+  pub readonly group_count: Size = 0,
 }
 
-// Adds a window that overlaps no other. Full nodes are split on the way down, so that there's
-// always room for the entry that a split moves up.
-pub simd fn WindowTree.insert(edit self, end: u64, group: Size) {
-  if @nodes[@root].size == max_entries { @add_level() }
+// Where a window is or would go, until the next insertion.
+pub type Place { leaf: Size, slot: Size }
 
-  var at = @root
+// A split moves the later half of a leaf, so the first leaf stays first.
+pub const first_leaf = 0
+
+// Reserves room for `max_groups`, so that the leaves are never copied. Room that's never used takes
+// no memory.
+pub fn WindowTree.new(max_groups: Size) -> WindowTree {
+  var leaves: List<Leaf> = [Leaf {}]
+  leaves.reserve(max_groups / (leaf_width / 2 - 1))
+  WindowTree { leaves }
+}
+
+// Finds the leaf for each timer's deadline. The searches go down a level at a time, side by side,
+// so that their waits for memory overlap.
+pub inline fn WindowTree.find_leaves(self, timers: [Timer], edit found: [Size]) {
+  require found.size == timers.size
+
+  found.fill(@root)
   for _ in 0..@height {
-    var slot = @nodes[at].count_before(end)
-    if @nodes[@nodes[at].children[slot]].size == max_entries {
-      @split_child(at, slot)
-      if @nodes[at].ends[slot] < end { slot += 1 }
-    }
-
-    at = @nodes[at].children[slot]
+    for i, timer in timers { found[i] = @branches[found[i]].child_for(timer.deadline) }
   }
-
-  edit leaf = @nodes[at]
-  leaf.insert_entry(leaf.count_before(end), end, group)
 }
 
-// Puts a new root, with no entries, above the old one.
-fn WindowTree.add_level(edit self) {
-  var root = Node {}
+pub inline fn WindowTree.prefetch(self, leaf: Size) { @leaves.prefetch(leaf) }
+
+// Finds the earliest window that ends at `time` or later, or else the place after the last window.
+//
+// `guess` is `first_leaf`, or a leaf that `find_leaves` gave for this time, however long ago.
+// Fences only move earlier, so every window before that leaf still ends too soon.
+pub inline fn WindowTree.first_reaching(self, time: u64, guess: Size) -> Place {
+  slot = @leaves[guess].slot_for(time)
+  if slot < @leaves[guess].size { return Place { leaf: guess, slot } }
+
+  hint.cold_path()
+  var node = @root
+  for _ in 0..@height { node = @branches[node].child_for(time) }
+  Place { leaf: node, slot: @leaves[node].slot_for(time) }
+}
+
+pub inline fn WindowTree.window_at(self, place: Place) -> Timer? {
+  leaf = @leaves[place.leaf]
+  if place.slot < leaf.size { leaf.windows[place.slot] } else { none }
+}
+
+// Replaces a window with a part of itself, which keeps the order. Returns its group.
+pub inline fn WindowTree.shrink(edit self, place: Place, part: Timer) -> Size {
+  edit leaf = @leaves[place.leaf]
+  end = leaf.windows[place.slot].latest()
+  leaf.windows[place.slot] = part
+  group = leaf.groups[place.slot]
+  if (place.slot == leaf.size - 1) & (part.latest() < end) { @move_fence(end, part.latest()) }
+  group
+}
+
+// Adds a window that overlaps no other, at the place that `first_reaching` gave for its start.
+// Returns its group. Only the last leaf can get a new last window, so no fence changes.
+pub inline fn WindowTree.insert(edit self, place: Place, window: Timer) -> Size {
+  group = @group_count
+  @group_count += 1
+
+  edit leaf = @leaves[place.leaf]
+  insert_at(edit leaf.windows, leaf.size, place.slot, window)
+  insert_at(edit leaf.groups, leaf.size, place.slot, group)
+  leaf.size += 1
+  if leaf.size == leaf_width - 1 { @split_leaf(place.leaf) }
+  group
+}
+
+// The end of each group's window.
+pub inline fn WindowTree.ends(self) -> List<u64> {
+  var ends = List.filled(@group_count, u64(0))
+  for leaf in @leaves {
+    for slot in 0..Int(leaf.size) { ends[leaf.groups[slot]] = leaf.windows[slot].latest() }
+  }
+
+  ends
+}
+
+// Records that a leaf's last window now ends earlier.
+inline fn WindowTree.move_fence(edit self, from: u64, to: u64) {
+  var node = @root
+  for _ in 0..@height {
+    edit branch = @branches[node]
+    slot = branch.slot_for(from)
+    if slot < branch.size - 1 and branch.fences[slot] == from { branch.fences[slot] = to }
+    node = branch.children[slot]
+  }
+}
+
+// The later half of a node, which has to be added to its parent, and the fence before it.
+type Split { fence: u64, node: Size }
+
+fn WindowTree.split_leaf(edit self, at: Size) {
+  half = leaf_width / 2
+  edit leaf = @leaves[at]
+  var later = Leaf { size: u32(half - 1) }
+  later.windows[..half - 1].copy_from(leaf.windows[half..leaf_width - 1])
+  later.groups[..half - 1].copy_from(leaf.groups[half..])
+  leaf.windows[half..].fill(padding)
+  leaf.size = u32(half)
+
+  split = Split { fence: leaf.windows[half - 1].latest(), node: @leaves.size }
+  @leaves.push(later)
+  if @add_leaf(@root, @height, split) is some(root_split) { @add_level(root_split) }
+}
+
+// Adds a new leaf below a node that's `height` levels up, and says if that node has split in turn.
+simd fn WindowTree.add_leaf(edit self, node: Size, height: Size, leaf: Split) -> Split? {
+  if height == 0 { return leaf }
+
+  slot = @branches[node].slot_for(leaf.fence)
+  split = try @add_leaf(@branches[node].children[slot], height - 1, leaf)
+  @branches[node].add_child(slot, split)
+  if @branches[node].size == branch_width - 1 { @split_branch(node) } else { none }
+}
+
+fn WindowTree.split_branch(edit self, at: Size) -> Split {
+  half = branch_width / 2
+  edit branch = @branches[at]
+  var later = Branch { size: u32(half - 1) }
+  later.fences[..half - 1].copy_from(branch.fences[half..branch_width - 1])
+  later.children[..half - 1].copy_from(branch.children[half..])
+  fence = branch.fences[half - 1]
+  branch.fences[half - 1..].fill(last_time)
+  branch.size = u32(half)
+
+  @branches.push(later)
+  Split { fence, node: @branches.size - 1 }
+}
+
+// Puts a new root above the two halves of the old one.
+fn WindowTree.add_level(edit self, split: Split) {
+  var root = Branch {}
   root.children[0] = @root
-  @root = @nodes.size
-  @nodes.push(root)
+  root.add_child(0, split)
+  @root = @branches.size
+  @branches.push(root)
   @height += 1
 }
 
-// Moves a full child's middle entry up to its parent, and its later entries to a new node.
-fn WindowTree.split_child(edit self, parent: Size, slot: Size) {
-  edit child = @nodes[@nodes[parent].children[slot]]
-  (end, group) = (child.ends[middle], child.groups[middle])
-  var sibling = Node { size: middle }
-  sibling.ends[..middle].copy_from(child.ends[middle + 1..max_entries])
-  sibling.groups[..middle].copy_from(child.groups[middle + 1..])
-  sibling.children[..middle + 1].copy_from(child.children[middle + 1..])
-  child.ends[middle..].fill(padding)
-  child.size = middle
-
-  sibling_index = @nodes.size
-  @nodes.push(sibling)
-  edit above = @nodes[parent]
-  above.children.copy_items(slot + 1, slot + 2, above.size - slot)
-  above.children[slot + 1] = sibling_index
-  above.insert_entry(slot, end, group)
-}
-
-// Counts the windows that end before `time`. It has no branch, since one would be hard to predict.
-inline fn Node.count_before(self, time: u64) -> Size {
+// These two count the items that end before `time`. They don't stop early, since that would be hard
+// to predict.
+inline fn Leaf.slot_for(self, time: u64) -> Size {
   var count = 0
-  for slot in 0..node_width { count += Int(@ends[slot] < time) }
+  for slot in 0..leaf_width { count += Int(@windows[slot].latest() < time) }
   count
 }
 
-inline fn Node.insert_entry(edit self, slot: Size, end: u64, group: Size) {
-  require slot <= @size < max_entries
+inline fn Branch.slot_for(self, time: u64) -> Size {
+  var count = 0
+  for slot in 0..branch_width { count += Int(@fences[slot] < time) }
+  count
+}
 
-  @ends.copy_items(slot, slot + 1, @size - slot)
-  @groups.copy_items(slot, slot + 1, @size - slot)
-  @ends[slot] = end
-  @groups[slot] = group
+inline fn Branch.child_for(self, time: u64) -> Size { @children[@slot_for(time)] }
+
+// Adds the later half of the child at `slot`.
+fn Branch.add_child(edit self, slot: Size, split: Split) {
+  insert_at(edit @fences, @size - 1, slot, split.fence)
+  insert_at(edit @children, @size, slot + 1, split.node)
   @size += 1
+}
+
+// Inserts an item among the first `used` of `items`.
+inline fn insert_at<T: Plain>(edit items: [T], used: Size, at: Size, item: T) {
+  items.copy_items(at, at + 1, used - at)
+  items[at] = item
 }

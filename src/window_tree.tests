@@ -2,53 +2,81 @@ import random
 
 type Order = rising | falling | shuffled
 
-fn WindowTree.group_reaching(self, time: u64) -> Size? { @first_reaching(time)?.group }
+fn WindowTree.place_for(self, time: u64) -> Place { @first_reaching(time, first_leaf) }
 
-// Group g's window ends at 10g + 5.
+fn WindowTree.end_reaching(self, time: u64) -> u64? { @window_at(@place_for(time))?.latest() }
+
+fn WindowTree.add(edit self, deadline: u64, slack: u64) -> ignorable Size {
+  @insert(@place_for(deadline), Timer { deadline, slack })
+}
+
+// Window w is from 10w to 10w + 5.
 fn tree_of(count: Size, order: Order) -> WindowTree {
-  var groups = List.filled_by(count, group => group), rng = random.new(1)
+  var windows = List.filled_by(count, window => u64(window)), rng = random.new(1)
   match order {
     :rising => {}
-    :falling => groups.reverse()
-    :shuffled => rng.shuffle(edit groups)
+    :falling => windows.reverse()
+    :shuffled => rng.shuffle(edit windows)
   }
 
-  var tree = WindowTree.new()
-  for group in groups { tree.insert(u64(10 * group + 5), group) }
+  var tree = WindowTree.new(count)
+  for group, window in windows { expect tree.add(10 * window, 5) == group }
+  expect tree.ends() == windows.map(window => 10 * window + 5)
   tree
 }
 
 test "every window is found, whatever order they came in" {
-  count = each(0, 1, 15, 16, 17, 200, 5000)
+  count = each(0, 1, 15, 16, 17, 30, 31, 32, 200, 5000)
   tree = tree_of(count, each(Order.all))
-  for group in 0..count {
-    for time in [10 * group, 10 * group + 5] { expect tree.group_reaching(u64(time)) == group }
+  for window in 0..count {
+    for time in [10 * window, 10 * window + 5] {
+      expect tree.end_reaching(u64(time)) == u64(10 * window + 5)
+    }
   }
 
-  expect tree.group_reaching(u64(10 * count)) is none
+  expect tree.end_reaching(u64(10 * count)) is none
 }
 
 test "the tree stays shallow and about half full, even for sorted input" {
   tree = tree_of(5000, each(Order.all))
-  expect tree.height <= 4
-  expect tree.nodes.size <= 5000 / 7 + 2
+  expect tree.height <= 3
+  expect tree.leaves.size <= 5000 / 15 + 1
+  expect tree.branches.size <= tree.leaves.size / 6 + 1
 }
 
 test "a window that has shrunk is passed over" {
-  var tree = tree_of(200, :shuffled)
-  for group in 0..199 {
-    entry = tree.first_reaching(u64(10 * group + 5)) else panic("the window was inserted")
-    tree.set_end(entry, u64(10 * group + 2))
-    expect tree.group_reaching(u64(10 * group + 2)) == group
-    expect tree.group_reaching(u64(10 * group + 3)) == group + 1
+  var tree = tree_of(2000, :shuffled)
+  for window in 0..1999 {
+    start = u64(10 * window)
+    group = tree.shrink(tree.place_for(start + 5), Timer { deadline: start, slack: 2 })
+    expect tree.end_reaching(start + 2) == start + 2
+    expect tree.end_reaching(start + 3) == start + 15
+    if window % 100 == 0 { expect tree.ends()[group] == start + 2 }
+  }
+}
+
+test "an old guess leads to the same place, after leaves have split and windows have shrunk" {
+  var tree = tree_of(300, :shuffled)
+  timers = List.filled_by(3010, time => Timer { deadline: u64(time), slack: 0 })
+  var guesses: List<Size> = List.filled(timers.size, 0)
+  tree.find_leaves(timers, edit guesses)
+
+  for window in 0..300 {
+    start = u64(10 * window)
+    _ = tree.shrink(tree.place_for(start), Timer { deadline: start + 1, slack: 1 })
+    tree.add(start + 4, 0)
+    tree.add(start + 7, 1)
+  }
+
+  for i, timer in timers {
+    expect tree.first_reaching(timer.deadline, guesses[i]) == tree.place_for(timer.deadline)
   }
 }
 
 test "a window that ends at the last time isn't taken for padding" {
-  count = each(0, 14, 15, 200)
-  var tree = tree_of(count, :rising)
-  expect tree.group_reaching(u64.max_value()) is none
-  tree.insert(u64.max_value(), count)
-  for extra in 1..40 { tree.insert(u64.max_value() - u64(extra), count + extra) }
-  expect tree.group_reaching(u64.max_value()) == count
+  var tree = tree_of(each(0, 14, 15, 29, 30, 200), :rising)
+  expect tree.end_reaching(last_time) is none
+  tree.add(last_time, 0)
+  for extra in 1..40 { tree.add(last_time - u64(extra), 0) }
+  expect tree.end_reaching(last_time) == last_time
 }
