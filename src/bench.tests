@@ -14,10 +14,12 @@ test "each count comes from its own approach" {
     (17, 19),
   ]
   timers = windows.map(((start, end)) => Timer { deadline: start, slack: end - start })
-  expect count_wakeups(timers) == WakeupCounts { unmerged: 9, rounding: 7, tree: 5, fewest: 4 }
+  (_, tree) = time_both(timers, 1ms)
+  expect count_wakeups(timers, tree)
+    == WakeupCounts { unmerged: 9, rounding: 7, tree: 5, fewest: 4 }
 }
 
 test "each timing is filed under its own approach" {
-  timings = time_both([Timer { deadline: 5, slack: 9 }], 1ms)
+  (timings, _) = time_both([Timer { deadline: 5, slack: 9 }], 1ms)
   expect timings.rounding.name == "rounding" and timings.tree.name == "tree"
 }

@@ -20,11 +20,15 @@ inline fn join_group(edit tree: WindowTree, timer: Timer, leaf_guess: Size) -> S
   tree.insert(place, timer)
 }
 
-// Takes the timers in the order given, and returns each one's fire time, which is the end of its
-// group's window once all of them have joined.
-pub simd fn fire_times(timers: [Timer]) -> List<u64> {
-  tested claim result.size == timers.size
-  tested claim every i in 0..timers.size { is_in_window(timers[i], result[i]) }
+// The groups' windows never overlap, so each group is one wakeup.
+pub data Schedule { fire_times: List<u64>, wakeups: Size }
+
+// Takes the timers in the order given. Each one's fire time is the end of its group's window, once
+// all of them have joined.
+pub simd fn schedule(timers: [Timer]) -> Schedule {
+  tested claim result.fire_times.size == timers.size
+  tested claim every i in 0..timers.size { is_in_window(timers[i], result.fire_times[i]) }
+  tested claim result.wakeups == Set.of(result.fire_times).size
 
   simd512.enable()
   var tree = WindowTree.new(timers.size)
@@ -49,5 +53,5 @@ pub simd fn fire_times(timers: [Timer]) -> List<u64> {
 
   ends = tree.ends()
   for edit time in times { time = ends[Int(time)] }
-  times
+  Schedule { fire_times: times, wakeups: ends.size }
 }

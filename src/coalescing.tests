@@ -1,6 +1,8 @@
 import random
 import ./loads { Load, Shape }
 
+fn fire_times(timers: [Timer]) -> List<u64> { schedule(timers).fire_times }
+
 fn timer_for(start: u64, end: u64) -> Timer { Timer { deadline: start, slack: end - start } }
 
 fn coalesce(windows: [(u64, u64)]) -> List<u64> {

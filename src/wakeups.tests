@@ -30,7 +30,7 @@ test "neither approach beats the fewest, or adds a wakeup when slack is the same
   slack: u8,
 ) {
   timers = deadlines.map(deadline => Timer { deadline, slack })
-  for times in [rounding.fire_times(timers), coalescing.fire_times(timers)] {
+  for times in [rounding.fire_times(timers), coalescing.schedule(timers).fire_times] {
     expect fewest(timers) <= count(times) <= Set.of(deadlines).size
   }
 }

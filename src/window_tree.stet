@@ -32,7 +32,7 @@ pub type WindowTree {
   branches: List<Branch> = [],
   root: Size = 0,
   height: Size = 0,
-  pub readonly group_count: Size = 0,
+  group_count: Size = 0,
 }
 
 // Where a window is or would go, until the next insertion.
