@@ -1,4 +1,4 @@
-// Runs both approaches on one load.
+// Runs both approaches on each load.
 import extra/timing
 import ./budget { Budget }
 import ./coalescing
@@ -15,19 +15,24 @@ pub data Timings { rounding: timing.Case, tree: timing.Case }
 
 pub data Measurement { load: Load, wakeups: WakeupCounts, timings: Timings }
 
-pub fn measure(load: Load, shape: Shape, time_per_case: Duration) -> Measurement {
-  timers = loads.generate(load, shape)
-  (timings, tree_wakeups) = time_both(timers, time_per_case)
-  Measurement { load, wakeups: count_wakeups(timers, tree_wakeups), timings }
+// Loads are timed one at a time, with nothing else running, since anything that shared the caches
+// or the memory bus would change the timings.
+pub fn measure(chosen: [Load], shape: Shape, time_per_case: Duration) -> List<Measurement> {
+  all_counts = count_wakeups(chosen, shape)
+  List.filled_by(chosen.size, i => {
+    (load, counts) = (chosen[i], all_counts[i])
+    (timings, tree) = time_both(loads.generate(load, shape), time_per_case)
+    Measurement { load, wakeups: WakeupCounts.of(counts, tree), timings }
+  })
 }
 
-fn count_wakeups(timers: [Timer], tree: Size) -> WakeupCounts {
-  WakeupCounts {
-    unmerged: wakeups.count(timers.map(timer => timer.deadline)),
-    rounding: wakeups.count(rounding.fire_times(timers)),
-    tree,
-    fewest: wakeups.fewest(timers),
-  }
+fn WakeupCounts.of(counts: wakeups.Counts, tree: Size) -> WakeupCounts {
+  WakeupCounts { unmerged: counts.unmerged, rounding: counts.rounding, tree, fewest: counts.fewest }
+}
+
+fn count_wakeups(chosen: [Load], shape: Shape) -> List<wakeups.Counts> {
+  in_order = loads.in_order(shape)
+  chosen.map(load => wakeups.count(shape.timers, i => in_order.timer_at(load, i)))
 }
 
 // The two take turns in each round, so a busy moment on the machine slows both. It also

@@ -15,7 +15,8 @@ test "each count comes from its own approach" {
   ]
   timers = windows.map(((start, end)) => Timer { deadline: start, slack: end - start })
   (_, tree) = time_both(timers, 1ms)
-  expect count_wakeups(timers, tree)
+  in_order = timers.sorted_by(timer => timer.deadline)
+  expect WakeupCounts.of(wakeups.count(in_order.size, i => in_order[i]), tree)
     == WakeupCounts { unmerged: 9, rounding: 7, tree: 5, fewest: 4 }
 }
 

@@ -23,21 +23,47 @@ pub type TimerCount = Int where 1 <= it <= 1 << 48  // No list can be longer.
 pub data Shape { timers: TimerCount, span: Int, min_slack: Int, max_slack: Int, seed: u64 }
   where span > 0, 0 <= min_slack <= max_slack
 
-// The timers come in no order, as they would from callers with different timeouts.
-pub fn generate(load: Load, shape: Shape) -> List<Timer> {
-  var rng = random.new(shape.seed)
+type Bursts { period: Int, centers: List<Int> }
+
+fn Bursts.draw(edit rng: random.Rng, shape: Shape) -> Bursts {
   period = shape.span.ceil_div(periods)
   centers = List.filled_by(shape.span.ceil_div(period), index => {
     start = index * period
     start + rng.below(min(period, shape.span - start))
   })
 
+  Bursts { period, centers }
+}
+
+// A time stays in its period, and never passes another.
+inline fn Bursts.squeeze(self, time: Int, load: Load) -> u64 {
+  center = @centers[time / @period]
+  u64(center + (time - center) / load.squeeze)
+}
+
+// The timers come in no order, as they would from callers with different timeouts.
+pub fn generate(load: Load, shape: Shape) -> List<Timer> {
+  var rng = random.new(shape.seed)
+  bursts = Bursts.draw(edit rng, shape)
   List.filled_by(shape.timers, _ => {
-    time = rng.below(shape.span)
-    center = centers[time / period]
-    deadline = center + (time - center) / load.squeeze
-    Timer { deadline: u64(deadline), slack: u64(draw_slack(edit rng, shape)) }
+    deadline = bursts.squeeze(rng.below(shape.span), load)
+    Timer { deadline, slack: u64(draw_slack(edit rng, shape)) }
   })
+}
+
+// Every load's timers, in order of deadline. Each load is the uniform one squeezed, and squeezing
+// keeps the order, so one sort serves them all.
+pub type LoadsInOrder { bursts: Bursts, uniform: List<Timer> }
+
+pub fn in_order(shape: Shape) -> LoadsInOrder {
+  var rng = random.new(shape.seed), uniform = generate(:uniform, shape)
+  uniform.sort_by(timer => timer.deadline)
+  LoadsInOrder { bursts: Bursts.draw(edit rng, shape), uniform }
+}
+
+pub inline fn LoadsInOrder.timer_at(self, load: Load, position: Size) -> Timer {
+  timer = @uniform[position]
+  Timer { deadline: @bursts.squeeze(Int(timer.deadline), load), slack: timer.slack }
 }
 
 fn draw_slack(edit rng: random.Rng, shape: Shape) -> Int {

@@ -42,3 +42,12 @@ test "bursts fill their share of each period" {
     expect 0.85 * percent <= filled <= percent
   }
 }
+
+test "a load in order has the same timers, by deadline" (load: Load, any_shape: Shape) {
+  shape = Shape { ..any_shape, timers: any_shape.timers % 300 + 1 }
+  sorted = in_order(shape)
+  timers = List.filled_by(shape.timers, i => sorted.timer_at(load, i))
+  expect timers.map(timer => timer.deadline).is_sorted()
+  expect timers.sorted_by(timer => (timer.deadline, timer.slack))
+    == generate(load, shape).sorted_by(timer => (timer.deadline, timer.slack))
+}

@@ -44,9 +44,7 @@ fn Options.includes(self, load: Load) -> Bool { @load.is_empty() or @load.has(lo
 fn main() -> u8 {
   options = cli.read<Options>("slack-bench") catch e { return cli.report(e) }
   shape = options.shape()
-  measurements = Load.all
-    .filter(load => options.includes(load))
-    .map(load => bench.measure(load, shape, options.time))
+  measurements = bench.measure(Load.all.filter(load => options.includes(load)), shape, options.time)
   io.write_stdout(report.text(shape, measurements)) catch e {
     return io.report(1, "slack-bench: the report was lost: {e}")
   }
