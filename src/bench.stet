@@ -2,9 +2,9 @@
 import extra/timing
 import ./budget { Budget }
 import ./coalescing
+import ./layout { Layout, Wide }
 import ./loads { Load, Shape }
 import ./rounding
-import ./timer { Timer }
 import ./wakeups
 
 // `unmerged` is what the timers would need if each fired at its soft deadline.
@@ -15,13 +15,23 @@ pub data Timings { rounding: timing.Case, tree: timing.Case }
 
 pub data Measurement { load: Load, wakeups: WakeupCounts, timings: Timings }
 
+pub fn measure(chosen: [Load], shape: Shape, time_per_case: Duration) -> List<Measurement> {
+  narrow = shape.narrow_layout() else return measure_in(Wide {}, chosen, shape, time_per_case)
+  measure_in(narrow, chosen, shape, time_per_case)
+}
+
 // Loads are timed one at a time, with nothing else running, since anything that shared the caches
 // or the memory bus would change the timings.
-pub fn measure(chosen: [Load], shape: Shape, time_per_case: Duration) -> List<Measurement> {
-  all_counts = count_wakeups(chosen, shape)
+fn measure_in<L: Layout>(
+  layout: L,
+  chosen: [Load],
+  shape: Shape,
+  time_per_case: Duration,
+) -> List<Measurement> {
+  all_counts = count_wakeups(layout, chosen, shape)
   List.filled_by(chosen.size, i => {
     (load, counts) = (chosen[i], all_counts[i])
-    (timings, tree) = time_both(loads.generate(load, shape), time_per_case)
+    (timings, tree) = time_both(layout, loads.generate(layout, load, shape), time_per_case)
     Measurement { load, wakeups: WakeupCounts.of(counts, tree), timings }
   })
 }
@@ -30,23 +40,23 @@ fn WakeupCounts.of(counts: wakeups.Counts, tree: Size) -> WakeupCounts {
   WakeupCounts { unmerged: counts.unmerged, rounding: counts.rounding, tree, fewest: counts.fewest }
 }
 
-fn count_wakeups(chosen: [Load], shape: Shape) -> List<wakeups.Counts> {
-  in_order = loads.in_order(shape)
+fn count_wakeups<L: Layout>(layout: L, chosen: [Load], shape: Shape) -> List<wakeups.Counts> {
+  in_order = loads.in_order(layout, shape)
   chosen.map(load => wakeups.count(shape.timers, i => in_order.timer_at(load, i)))
 }
 
 // The two take turns in each round, so a busy moment on the machine slows both. It also
 // returns the tree's wakeups, which saves building the tree once more to count them.
-fn time_both(timers: [Timer], time_per_case: Duration) -> (Timings, Size) {
+fn time_both<L: Layout>(layout: L, timers: [L.Packed], time_per_case: Duration) -> (Timings, Size) {
   inputs = timing.inputs([timers])
   var for_rounding = Budget.new(time_per_case), for_tree = Budget.new(time_per_case)
   var tree_wakeups: Size = 0
   report = timing.run(timing.Options { time_per_case }, (edit bench) => {
     for_rounding.run_round(
-      () => bench.time("rounding", inputs, batch => rounding.fire_times(batch))
+      () => bench.time("rounding", inputs, batch => rounding.fire_times(layout, batch))
     )
     for_tree.run_round(() => bench.time("tree", inputs, batch => {
-      schedule = coalescing.schedule(batch)
+      schedule = coalescing.schedule(layout, batch)
       tree_wakeups = schedule.wakeups
       schedule
     }))

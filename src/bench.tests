@@ -1,3 +1,5 @@
+import ./timer { Timer }
+
 test "each count comes from its own approach" {
   // Rounding uses 2, 4, 16, 18, 100, 104 and 108. The tree uses 3, 17, 102, 104 and 108, where a
   // schedule that knew all the timers would use 3, 17, 102 and 106.
@@ -14,13 +16,13 @@ test "each count comes from its own approach" {
     (17, 19),
   ]
   timers = windows.map(((start, end)) => Timer { deadline: start, slack: end - start })
-  (_, tree) = time_both(timers, 1ms)
+  (_, tree) = time_both(Wide {}, timers, 1ms)
   in_order = timers.sorted_by(timer => timer.deadline)
   expect WakeupCounts.of(wakeups.count(in_order.size, i => in_order[i]), tree)
     == WakeupCounts { unmerged: 9, rounding: 7, tree: 5, fewest: 4 }
 }
 
 test "each timing is filed under its own approach" {
-  (timings, _) = time_both([Timer { deadline: 5, slack: 9 }], 1ms)
+  (timings, _) = time_both(Wide {}, [Timer { deadline: 5, slack: 9 }], 1ms)
   expect timings.rounding.name == "rounding" and timings.tree.name == "tree"
 }

@@ -1,5 +1,6 @@
 // Merges timers whose windows overlap into groups, each of which fires at one time.
 import cpu/simd512
+import ./layout { Layout }
 import ./timer { Timer, is_in_window }
 import ./window_tree { WindowTree, first_leaf }
 
@@ -10,7 +11,7 @@ const lead = 8
 
 // Adds a timer to the earliest group whose window overlaps its own, and shrinks that window to the
 // overlap. If there's none, it starts a group. Returns the group.
-inline fn join_group(edit tree: WindowTree, timer: Timer, leaf_guess: Size) -> Size {
+inline fn join_group<L: Layout>(edit tree: WindowTree<L>, timer: Timer, leaf_guess: Size) -> Size {
   place = tree.first_reaching(timer.deadline, leaf_guess)
   if tree.window_at(place) is some(window) and window.deadline <= timer.latest() {
     (start, end) = (max(window.deadline, timer.deadline), min(window.latest(), timer.latest()))
@@ -25,13 +26,16 @@ pub data Schedule { fire_times: List<u64>, wakeups: Size }
 
 // Takes the timers in the order given. Each one's fire time is the end of its group's window, once
 // all of them have joined.
-pub simd fn schedule(timers: [Timer]) -> Schedule {
+pub simd fn schedule<L: Layout>(layout: L, timers: [L.Packed]) -> Schedule {
   tested claim result.fire_times.size == timers.size
-  tested claim every i in 0..timers.size { is_in_window(timers[i], result.fire_times[i]) }
+  tested claim every i in 0..timers.size {
+    is_in_window(layout.unpack(timers[i]), result.fire_times[i])
+  }
+
   tested claim result.wakeups == Set.of(result.fire_times).size
 
   simd512.enable()
-  var tree = WindowTree.new(timers.size)
+  var tree = WindowTree.new(layout, timers.size)
 
   // Each item is the timer's group at first, and its fire time in the end.
   var times = List<u64>()
@@ -45,7 +49,7 @@ pub simd fn schedule(timers: [Timer]) -> Schedule {
     tree.find_leaves(ahead, edit guesses[lead..lead + ahead.size])
     for i, timer in rest.first_items(batch_size) {
       tree.prefetch(guesses[i + lead])
-      times.push(u64(join_group(edit tree, timer, guesses[i])))
+      times.push(u64(join_group(edit tree, layout.unpack(timer), guesses[i])))
     }
 
     guesses.copy_items(batch_size, 0, lead)

@@ -1,7 +1,14 @@
 import random
+import ./helpers { narrowed }
+import ./layout { Wide }
 import ./loads { Load, Shape }
 
-fn fire_times(timers: [Timer]) -> List<u64> { schedule(timers).fire_times }
+// Tries both layouts, if the timers fit the narrow one.
+fn fire_times(timers: [Timer]) -> List<u64> {
+  wide = schedule(Wide {}, timers)
+  if narrowed(timers) is some((narrow, packed)) { expect schedule(narrow, packed) == wide }
+  wide.fire_times
+}
 
 fn timer_for(start: u64, end: u64) -> Timer { Timer { deadline: start, slack: end - start } }
 
@@ -57,6 +64,16 @@ test "windows at the ends of the clock" {
   expect coalesce([(0, last), (last, last), (0, 0), (last - 1, last)]) == [last, last, 0, last]
 }
 
+test "windows that fill every bit of the narrow layout" {
+  slack_bits = each(0, 1, 5, 32)
+  (last, most) = (u64.max_value() >> slack_bits, (u64(1) << slack_bits) - 1)
+  var timers =
+    List.filled_by(80, i => Timer { deadline: last - u64(i * 7 % 80), slack: u64(i) & most })
+  timers.insert(each(0, 80), Timer { deadline: last, slack: most })
+  expect narrowed(timers) is not none
+  expect fire_times(timers) == model(timers)
+}
+
 test "matches the model on any timers" (timers: List<Timer>) {
   expect fire_times(timers) == model(timers)
 }
@@ -97,7 +114,7 @@ fn list_model(timers: [Timer]) -> List<u64> {
 
 test "matches the list model on the bench's own loads" {
   shape = Shape { timers: 20_000, span: 2_000_000_000, min_slack: 0, max_slack: 100_000, seed: 1 }
-  timers = loads.generate(each(Load.all), shape)
+  timers = loads.generate(Wide {}, each(Load.all), shape)
   expect fire_times(timers) == list_model(timers)
 }
 

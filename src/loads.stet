@@ -3,6 +3,7 @@
 // The span is cut into equal periods, each with a center at a random time inside it. A deadline is
 // drawn evenly from the span, and then squeezed toward its period's center.
 import random
+import ./layout { Layout, Narrow }
 import ./timer { Timer }
 
 const periods = 100
@@ -23,6 +24,10 @@ pub type TimerCount = Int where 1 <= it <= 1 << 48  // No list can be longer.
 pub data Shape { timers: TimerCount, span: Int, min_slack: Int, max_slack: Int, seed: u64 }
   where span > 0, 0 <= min_slack <= max_slack
 
+pub fn Shape.narrow_layout(self) -> Narrow? {
+  Narrow.fitting(@timers, u64(@span - 1), u64(@max_slack))
+}
+
 type Bursts { period: Int, centers: List<Int> }
 
 fn Bursts.draw(edit rng: random.Rng, shape: Shape) -> Bursts {
@@ -42,27 +47,27 @@ inline fn Bursts.squeeze(self, time: Int, load: Load) -> u64 {
 }
 
 // The timers come in no order, as they would from callers with different timeouts.
-pub fn generate(load: Load, shape: Shape) -> List<Timer> {
+pub fn generate<L: Layout>(layout: L, load: Load, shape: Shape) -> List<L.Packed> {
   var rng = random.new(shape.seed)
   bursts = Bursts.draw(edit rng, shape)
   List.filled_by(shape.timers, _ => {
     deadline = bursts.squeeze(rng.below(shape.span), load)
-    Timer { deadline, slack: u64(draw_slack(edit rng, shape)) }
+    layout.pack(Timer { deadline, slack: u64(draw_slack(edit rng, shape)) })
   })
 }
 
 // Every load's timers, in order of deadline. Each load is the uniform one squeezed, and squeezing
 // keeps the order, so one sort serves them all.
-pub type LoadsInOrder { bursts: Bursts, uniform: List<Timer> }
+pub type LoadsInOrder<L: Layout> { layout: L, bursts: Bursts, uniform: List<L.Packed> }
 
-pub fn in_order(shape: Shape) -> LoadsInOrder {
-  var rng = random.new(shape.seed), uniform = generate(:uniform, shape)
-  uniform.sort_by(timer => timer.deadline)
-  LoadsInOrder { bursts: Bursts.draw(edit rng, shape), uniform }
+pub fn in_order<L: Layout>(layout: L, shape: Shape) -> LoadsInOrder<L> {
+  var rng = random.new(shape.seed), uniform = generate(layout, :uniform, shape)
+  L.sort_by_deadline(edit uniform)
+  LoadsInOrder<L> { layout, bursts: Bursts.draw(edit rng, shape), uniform }
 }
 
 pub inline fn LoadsInOrder.timer_at(self, load: Load, position: Size) -> Timer {
-  timer = @uniform[position]
+  timer = @layout.unpack(@uniform[position])
   Timer { deadline: @bursts.squeeze(Int(timer.deadline), load), slack: timer.slack }
 }
 

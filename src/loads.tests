@@ -1,7 +1,19 @@
+import ./layout { Wide }
+
 const sample = Shape { timers: 10_000, span: 1_000_000_000, min_slack: 3, max_slack: 7, seed: 1 }
 
+// Tries both layouts, if the shape fits the narrow one.
+fn timers_of(load: Load, shape: Shape) -> List<Timer> {
+  timers = generate(Wide {}, load, shape)
+  if shape.narrow_layout() is some(narrow) {
+    expect generate(narrow, load, shape).map(timer => narrow.unpack(timer)) == timers
+  }
+
+  timers
+}
+
 fn expect_within(load: Load, shape: Shape) {
-  timers = generate(load, shape)
+  timers = timers_of(load, shape)
   expect timers.size == shape.timers
   for timer in timers {
     expect timer.deadline < shape.span and shape.min_slack <= timer.slack <= shape.max_slack
@@ -21,12 +33,12 @@ test "the shortest and longest spans and slacks" {
 
 test "the seed decides the timers" {
   load = each(Load.all)
-  expect generate(load, sample) == generate(load, sample)
-  expect generate(load, sample) != generate(load, Shape { ..sample, seed: 2 })
+  expect timers_of(load, sample) == timers_of(load, sample)
+  expect timers_of(load, sample) != timers_of(load, Shape { ..sample, seed: 2 })
 }
 
 test "every slack in the range is used" {
-  expect Set.of(generate(:uniform, sample).map(timer => Int(timer.slack)))
+  expect Set.of(timers_of(:uniform, sample).map(timer => Int(timer.slack)))
     == Set.of([3, 4, 5, 6, 7])
 }
 
@@ -34,7 +46,7 @@ test "bursts fill their share of each period" {
   (load, percent) =
     each((Load.bursty, 0.1), (:clustered, 1.0), (:loose, 10.0), (:patchy, 50.0), (:uniform, 100.0))
   period: u64 = 10_000_000
-  bursts = generate(load, sample).map(timer => timer.deadline).group_by(time => time / period)
+  bursts = timers_of(load, sample).map(timer => timer.deadline).group_by(time => time / period)
   expect bursts.size == 100
   for _, deadlines in bursts {
     times = deadlines.sorted()
@@ -45,9 +57,9 @@ test "bursts fill their share of each period" {
 
 test "a load in order has the same timers, by deadline" (load: Load, any_shape: Shape) {
   shape = Shape { ..any_shape, timers: any_shape.timers % 300 + 1 }
-  sorted = in_order(shape)
+  sorted = in_order(Wide {}, shape)
   timers = List.filled_by(shape.timers, i => sorted.timer_at(load, i))
   expect timers.map(timer => timer.deadline).is_sorted()
   expect timers.sorted_by(timer => (timer.deadline, timer.slack))
-    == generate(load, shape).sorted_by(timer => (timer.deadline, timer.slack))
+    == timers_of(load, shape).sorted_by(timer => (timer.deadline, timer.slack))
 }

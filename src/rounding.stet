@@ -1,5 +1,6 @@
 // Rounds each timer's expiry to the coarsest boundary in its window, so that timers with nearby
 // deadlines land on the same time without knowing about each other.
+import ./layout { Layout }
 import ./timer { Timer, is_in_window }
 
 // No time in the timer's window has more trailing zero bits than this one.
@@ -86,11 +87,11 @@ pub inline fn round(timer: Timer) -> u64 {
 }
 
 // Returns each timer's fire time.
-pub simd fn fire_times(timers: [Timer]) -> List<u64> {
+pub simd fn fire_times<L: Layout>(layout: L, timers: [L.Packed]) -> List<u64> {
   claim result.size == timers.size
-  claim every i in 0..timers.size { is_in_window(timers[i], result[i]) }
-  claim every i in 0..timers.size { is_coarsest(timers[i], result[i]) }
+  claim every i in 0..timers.size { is_in_window(layout.unpack(timers[i]), result[i]) }
+  claim every i in 0..timers.size { is_coarsest(layout.unpack(timers[i]), result[i]) }
   claim never panics
 
-  timers.map(timer => round(timer))
+  timers.map(timer => round(layout.unpack(timer)))
 }

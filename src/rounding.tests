@@ -1,3 +1,6 @@
+import ./helpers { narrowed }
+import ./layout { Wide }
+
 const last_time = u64.max_value()
 const top_bit = u64(1) << 63
 
@@ -46,5 +49,11 @@ test "windows that start or end beside each power of two" {
 }
 
 test "a list of timers is rounded in order" (timers: List<Timer>) {
-  expect fire_times(timers) == timers.map(timer => round_bit_by_bit(timer))
+  expect fire_times(Wide {}, timers) == timers.map(timer => round_bit_by_bit(timer))
+}
+
+test "and so is one in the narrow layout" (pairs: List<(u32, u32)>) {
+  timers = pairs.map(((deadline, slack)) => Timer { deadline, slack })
+  (narrow, packed) = narrowed(timers) else panic("two halves fit")
+  expect fire_times(narrow, packed) == timers.map(timer => round_bit_by_bit(timer))
 }

@@ -1,4 +1,5 @@
 import ./coalescing
+import ./layout { Wide }
 import ./loads { Load, Shape }
 
 fn counts_of(timers: [Timer]) -> Counts {
@@ -53,9 +54,9 @@ test "matches the plain counts on crowded timers" (pairs: List<(u8, u8)>, bits: 
 test "matches the plain counts on the bench's own loads" {
   shape = Shape { timers: 5000, span: 500_000_000, min_slack: 0, max_slack: 1_000_000, seed: 1 }
   load = each(Load.all)
-  in_order = loads.in_order(shape)
+  in_order = loads.in_order(shape.narrow_layout() else panic("it fits"), shape)
   expect count(shape.timers, i => in_order.timer_at(load, i))
-    == plain_counts(loads.generate(load, shape))
+    == plain_counts(loads.generate(Wide {}, load, shape))
 }
 
 // Every window is inside 0..8, so each set of wakeups is the bits of a byte.
@@ -79,7 +80,10 @@ test "neither approach beats the fewest, or adds a wakeup when slack is the same
   slack: u8,
 ) {
   timers = deadlines.map(deadline => Timer { deadline, slack })
-  for times in [rounding.fire_times(timers), coalescing.schedule(timers).fire_times] {
+  for times in [
+    rounding.fire_times(Wide {}, timers),
+    coalescing.schedule(Wide {}, timers).fire_times,
+  ] {
     expect fewest(timers) <= different(times) <= Set.of(deadlines).size
   }
 }

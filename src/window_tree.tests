@@ -1,4 +1,5 @@
 import random
+import ./layout { Wide }
 
 type Order = rising | falling | shuffled
 
@@ -11,7 +12,7 @@ fn WindowTree.add(edit self, deadline: u64, slack: u64) -> ignorable Size {
 }
 
 // Window w is from 10w to 10w + 5.
-fn tree_of(count: Size, order: Order) -> WindowTree {
+fn tree_of(count: Size, order: Order) -> WindowTree<Wide> {
   var windows = List.filled_by(count, window => u64(window)), rng = random.new(1)
   match order {
     :rising => {}
@@ -19,7 +20,7 @@ fn tree_of(count: Size, order: Order) -> WindowTree {
     :shuffled => rng.shuffle(edit windows)
   }
 
-  var tree = WindowTree.new(count)
+  var tree = WindowTree.new(Wide {}, count)
   for group, window in windows { expect tree.add(10 * window, 5) == group }
   expect tree.ends() == windows.map(window => 10 * window + 5)
   tree

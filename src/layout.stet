@@ -1,0 +1,63 @@
+// How timers and the tree's indexes are stored. Both approaches mostly wait for memory, so a run
+// takes half the bytes whenever its numbers fit in them.
+import sorted/numbers
+import ./timer { Timer }
+
+pub trait Layout: Plain {
+  type Packed: Plain
+  type Index: Plain
+
+  pack(self, timer: Timer) -> Self.Packed uses nothing
+
+  unpack(self, packed: Self.Packed) -> Timer uses nothing
+    claim never panics
+
+  // A timer whose window ends no sooner than any other starts.
+  padding() -> Self.Packed uses nothing
+
+  sort_by_deadline(edit timers: [Self.Packed]) uses nothing
+
+  // These store a number up to the count of timers, and read it back.
+  pack_index(position: Size) -> Self.Index uses nothing
+  unpack_index(index: Self.Index) -> Size uses nothing
+}
+
+// Holds any timers.
+pub data Wide {}
+
+pub Wide is Layout {
+  inline fn pack(self, timer: Timer) -> Timer { timer }
+  inline fn unpack(self, packed: Timer) -> Timer { packed }
+  inline fn padding() -> Timer { Timer { deadline: u64.max_value(), slack: 0 } }
+  fn sort_by_deadline(edit timers: [Timer]) { timers.sort_by(timer => timer.deadline) }
+  inline fn pack_index(position: Size) -> Size { position }
+  inline fn unpack_index(index: Size) -> Size { index }
+}
+
+type SlackBits = Int where 0 <= it < 64
+
+// A timer is one word, with its slack in the low bits and its deadline above them.
+pub type Narrow { slack_bits: SlackBits }
+
+// Returns none unless it can hold this many timers, with deadlines and slacks up to these.
+pub fn Narrow.fitting(timers: Size, max_deadline: u64, max_slack: u64) -> Narrow? {
+  slack_bits = try SlackBits.of(max_slack.bit_width())
+  if timers > u32.max_value() or max_deadline.bit_width() + slack_bits > 64 { return none }
+  Narrow { slack_bits }
+}
+
+pub Narrow is Layout {
+  inline fn pack(self, timer: Timer) -> u64 {
+    if timer.slack >> @slack_bits != 0 { panic("the layout fits every slack") }
+    (timer.deadline << @slack_bits) | timer.slack
+  }
+
+  inline fn unpack(self, packed: u64) -> Timer {
+    Timer { deadline: packed >> @slack_bits, slack: packed & ((u64(1) << @slack_bits) - 1) }
+  }
+
+  inline fn padding() -> u64 { u64.max_value() }
+  fn sort_by_deadline(edit timers: [u64]) { numbers.sort_u64s(edit timers) }
+  inline fn pack_index(position: Size) -> u32 { u32(position) }
+  inline fn unpack_index(index: u32) -> Size { index }
+}
