@@ -35,7 +35,7 @@ pub simd fn schedule<L: Layout>(layout: L, timers: [L.Packed]) -> Schedule {
   tested claim result.wakeups == Set.of(result.fire_times).size
 
   simd512.enable()
-  var tree = WindowTree.new(layout, timers.size)
+  var tree = WindowTree.new(layout)
 
   // Each item is the timer's group at first, and its fire time in the end.
   var times = List<u64>()

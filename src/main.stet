@@ -1,5 +1,6 @@
 // The slack-bench command. It reads the options, measures each load and prints the report.
 import cli
+import cores
 import io
 import time { NanoDuration }
 import ./bench
@@ -42,6 +43,7 @@ fn Options.shape(self) -> Shape {
 fn Options.includes(self, load: Load) -> Bool { @load.is_empty() or @load.has(load) }
 
 fn main() -> u8 {
+  cores.use_huge_pages()
   options = cli.read<Options>("slack-bench") catch e { return cli.report(e) }
   shape = options.shape()
   measurements = bench.measure(Load.all.filter(load => options.includes(load)), shape, options.time)

@@ -43,12 +43,8 @@ pub type Place { leaf: Size, slot: Size }
 // A split moves the later half of a leaf, so the first leaf stays first.
 pub const first_leaf = 0
 
-// Reserves room for `max_groups`, so that the leaves are never copied. Room that's never used takes
-// no memory.
-pub fn WindowTree.new<L: Layout>(layout: L, max_groups: Size) -> WindowTree<L> {
-  var leaves: List<Leaf<L>> = [Leaf<L> {}]
-  leaves.reserve(max_groups / (leaf_width / 2 - 1))
-  WindowTree<L> { layout, leaves }
+pub fn WindowTree.new<L: Layout>(layout: L) -> WindowTree<L> {
+  WindowTree<L> { layout, leaves: [Leaf<L> {}] }
 }
 
 // Finds the leaf for each timer's deadline. The searches go down a level at a time, side by side,
@@ -186,9 +182,12 @@ fn WindowTree.add_level(edit self, split: Split) {
 // These two count the items that end before `time`. They don't stop early, since that would be hard
 // to predict.
 inline fn Leaf.slot_for(self, layout: L, time: u64) -> Size {
-  var count = 0
-  for slot in 0..leaf_width { count += Int(layout.unpack(@windows[slot]).latest() < time) }
-  count
+  // Two loops of 16 compile to fewer vector instructions than one of 32.
+  half = leaf_width / 2
+  var low = 0, high = 0
+  for slot in 0..half { low += Int(layout.unpack(@windows[slot]).latest() < time) }
+  for slot in half..leaf_width { high += Int(layout.unpack(@windows[slot]).latest() < time) }
+  low + high
 }
 
 inline fn Branch.slot_for(self, time: u64) -> Size {

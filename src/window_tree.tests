@@ -20,7 +20,7 @@ fn tree_of(count: Size, order: Order) -> WindowTree<Wide> {
     :shuffled => rng.shuffle(edit windows)
   }
 
-  var tree = WindowTree.new(Wide {}, count)
+  var tree = WindowTree.new(Wide {})
   for group, window in windows { expect tree.add(10 * window, 5) == group }
   expect tree.ends() == windows.map(window => 10 * window + 5)
   tree
