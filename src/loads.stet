@@ -3,6 +3,7 @@
 // The span is cut into equal periods, each with a center at a random time inside it. A deadline is
 // drawn evenly from the span, and then squeezed toward its period's center.
 import random
+import ./divisor { Divisor }
 import ./layout { Layout, Narrow }
 import ./timer { Timer }
 
@@ -28,7 +29,9 @@ pub fn Shape.narrow_layout(self) -> Narrow? {
   Narrow.fitting(@timers, u64(@span - 1), u64(@max_slack))
 }
 
-type Bursts { period: Int, centers: List<Int> }
+const squeezes: List<Divisor> = Load.all.map(load => Divisor.new(u64(load.squeeze)))
+
+type Bursts { period: Divisor, centers: List<Int> }
 
 fn Bursts.draw(edit rng: random.Rng, shape: Shape) -> Bursts {
   period = shape.span.ceil_div(periods)
@@ -37,13 +40,14 @@ fn Bursts.draw(edit rng: random.Rng, shape: Shape) -> Bursts {
     start + rng.below(min(period, shape.span - start))
   })
 
-  Bursts { period, centers }
+  Bursts { period: Divisor.new(u64(period)), centers }
 }
 
 // A time stays in its period, and never passes another.
 inline fn Bursts.squeeze(self, time: Int, load: Load) -> u64 {
-  center = @centers[time / @period]
-  u64(center + (time - center) / load.squeeze)
+  center = @centers[Int(@period.divide(u64(time)))]
+  offset = time - center
+  u64(center + offset.sign() * Int(squeezes[Int(load)].divide(u64(offset.abs()))))
 }
 
 // The timers come in no order, as they would from callers with different timeouts.

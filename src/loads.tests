@@ -2,9 +2,27 @@ import ./layout { Wide }
 
 const sample = Shape { timers: 10_000, span: 1_000_000_000, min_slack: 3, max_slack: 7, seed: 1 }
 
-// Tries both layouts, if the shape fits the narrow one.
+// The plain version, which divides.
+fn plain_timers(load: Load, shape: Shape) -> List<Timer> {
+  var rng = random.new(shape.seed)
+  period = shape.span.ceil_div(100)
+  centers = List.filled_by(shape.span.ceil_div(period), index => {
+    start = index * period
+    start + rng.below(min(period, shape.span - start))
+  })
+
+  List.filled_by(shape.timers, _ => {
+    time = rng.below(shape.span)
+    center = centers[time / period]
+    deadline = center + (time - center) / load.squeeze
+    Timer { deadline: u64(deadline), slack: u64(draw_slack(edit rng, shape)) }
+  })
+}
+
+// Compares the plain version with both layouts, if the shape fits the narrow one.
 fn timers_of(load: Load, shape: Shape) -> List<Timer> {
   timers = generate(Wide {}, load, shape)
+  expect timers == plain_timers(load, shape)
   if shape.narrow_layout() is some(narrow) {
     expect generate(narrow, load, shape).map(timer => narrow.unpack(timer)) == timers
   }
