@@ -27,7 +27,7 @@ pub data Schedule { fire_times: List<u64>, wakeups: Size }
 // Takes the timers in the order given. Each one's fire time is the end of its group's window, once
 // all of them have joined.
 pub simd fn schedule<L: Layout>(layout: L, timers: [L.Packed]) -> Schedule {
-  tested claim result.fire_times.size == timers.size
+  claim result.fire_times.size == timers.size
   tested claim every i in 0..timers.size {
     is_in_window(layout.unpack(timers[i]), result.fire_times[i])
   }

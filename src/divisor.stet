@@ -9,10 +9,24 @@ pub fn Divisor.new(value: u64) -> Divisor {
   Divisor { value, reciprocal: u64.max_value() / value }
 }
 
-pub inline fn Divisor.divide(self, number: u64) -> u64 {
-  tested claim result == number / @value
+// The reciprocal was rounded down, so an estimate made with it can be too low, but only by one.
+proof fn is_close(number: Int, value: Int, reciprocal: Int, estimate: Int) {
+  require 0 <= number < 1 << 64, value > 0
+  require (1 << 64) - value <= reciprocal * value < 1 << 64
+  require estimate * (1 << 64) <= number * reciprocal < (estimate + 1) * (1 << 64)
+  claim estimate * value <= number < (estimate + 2) * value
 
-  // The reciprocal was rounded down, so this can be too low by one.
+  prove estimate * value * (1 << 64) <= number * (reciprocal * value)
+  prove number * (reciprocal * value) <= number * (1 << 64)
+  prove number * (reciprocal * value) < (estimate + 1) * value * (1 << 64)
+  prove number * ((1 << 64) - value) <= number * (reciprocal * value)
+  prove number * value < (1 << 64) * value
+}
+
+pub inline fn Divisor.divide(self, number: u64) -> u64 {
+  claim result == number / @value
+
   estimate = number.mul_high(@reciprocal)
+  proof is_close(number, @value, @reciprocal, estimate)
   estimate + u64(Int(number - estimate * @value >= @value))
 }

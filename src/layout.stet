@@ -48,6 +48,8 @@ pub fn Narrow.fitting(timers: Size, max_deadline: u64, max_slack: u64) -> Narrow
 
 pub Narrow is Layout {
   inline fn pack(self, timer: Timer) -> u64 {
+    claim @unpack(result) == timer
+
     if timer.slack >> @slack_bits != 0 { panic("the layout fits every slack") }
     (timer.deadline << @slack_bits) | timer.slack
   }

@@ -9,6 +9,7 @@ pub data Counts { unmerged: Size, rounding: Size, fewest: Size }
 // Timers that fire at the same time share a wakeup. `timer_at` gives the timers from 0 up to
 // `size`.
 pub simd fn count(size: Size, timer_at: pure fn(Size) -> Timer) -> Counts {
+  require size <= Size.max_items()
   tested claim result.unmerged == Set.of(List.filled_by(size, i => timer_at(i).deadline)).size
   tested claim result.rounding
     == Set.of(List.filled_by(size, i => rounding.round(timer_at(i)))).size
