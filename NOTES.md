@@ -5,7 +5,10 @@
   a fire time outside a timer's own window, which the spec forbids.
 - **Does the tree see all the timers at once?** No. It takes them one at a time, as an event loop
   would, and never moves a timer to another group. So it may wake more often than the best
-  schedule.
+  schedule. It does read ahead to prefetch memory, which changes its timing but no timer's group.
+- **May loads be timed side by side, to finish sooner?** No. With four at once, both approaches
+  measured about 30% slower, or worse. So a run takes about `--time` for each approach on each load,
+  however fast the code is.
 - **What if the deadline plus the slack doesn't fit in 64 bits?** There is no such timer, and no
   options can generate one.
 
@@ -29,7 +32,8 @@
 - The span and the slacks are whole nanoseconds below 2^63. A fraction of a nanosecond is dropped.
 - Loads are reported once each, from bursty to uniform, however `--load` names them. Leaving one
   out doesn't change another's timers.
-- After a warm-up, each approach is timed in whole rounds until it has had `--time`. A load that's
-  too slow to fit in that still gets six rounds, so it takes longer.
+- After a warm-up, each approach is timed for about `--time`. It gets 100 rounds of whole passes
+  over the load, which can add up to less than that, and stops early once it has had `--time`. A
+  load that's too slow to fit still gets six rounds, so it takes longer.
 - The exit code is 2 for a wrong option, 1 if the report can't be written, and 102 if the timers
   don't fit in memory.

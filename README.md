@@ -5,8 +5,8 @@ often. Each timer has a window, from its soft deadline in nanoseconds to that pl
 
 - **Rounding** moves each expiry to the time in its window with the most trailing zero bits. It
   never looks at another timer.
-- **The tree** keeps a window for each group of timers, in a B-tree. A new timer joins a group that
-  it overlaps, whose window shrinks to the overlap, or else starts a group.
+- **The tree** keeps a window for each group of timers, in a B+ tree. A new timer joins a group
+  that it overlaps, whose window shrinks to the overlap, or else starts a group.
 
 The bench generates loads from bursty to uniform, counts each approach's wakeups, and times both.
 
@@ -15,7 +15,7 @@ The bench generates loads from bursty to uniform, counts each approach's wakeups
     stet build -o tmp/slack-bench
     tmp/slack-bench
 
-That takes about six seconds. The same options always give the same wakeups, and the timings depend
+That takes about five seconds. The same options always give the same wakeups, and the timings depend
 on the machine.
 
     100,000 timers over 10s, with 50µs to 1ms of slack (seed 1)
@@ -30,17 +30,22 @@ on the machine.
 
     Nanoseconds per timer
     load       rounding  spread   tree  spread  rounding is
-    bursty         1.41    4.7%  26.77    3.1%  19.05x faster
-    clustered      1.44   32.6%  35.14    7.0%  24.56x faster
-    loose          1.40   33.8%  43.87   13.6%  31.39x faster
-    patchy         1.42   44.8%  61.73   22.4%  43.77x faster
-    uniform        1.42   13.4%  75.76    9.1%  53.31x faster
+    bursty         0.71   28.7%  18.37   41.5%  25.94x faster
+    clustered      0.71    4.1%  15.66    4.3%  22.11x faster
+    loose          0.71    5.1%  20.15    6.2%  28.38x faster
+    patchy         0.72   40.8%  26.64   50.1%  37.41x faster
+    uniform        0.72   48.2%  31.12   50.3%  42.90x faster
 
 - `unmerged` is the wakeups if each timer fired at its soft deadline, and `fewest` is the best that
   any schedule could do. Where `rounding/tree` is above 1, the tree wakes the machine less often.
 - A timing is the median of many rounds, and `spread` is their interquartile range. It covers
   choosing a fire time for every timer, allocation included. It leaves out the queue that a
   scheduler needs to fire rounded timers in order, a job that the tree could also do.
+- Both timings are for a stream of timers. Rounding does several at once where the processor can,
+  and the tree prefetches the leaves of the next few. A loop that sets one timer at a time would pay
+  more for each.
+- A timer takes 8 bytes if the span's and the largest slack's bits add up to 64 at most, as for four
+  hours and 1ms. Otherwise it takes 16, and both approaches are slower.
 - Each load has 100 bursts. They fill 0.1% of the span in `bursty`, 1% in `clustered`, 10% in
   `loose`, 50% in `patchy` and all of it in `uniform`.
 
@@ -49,7 +54,9 @@ rounding is faster and also wakes less often:
 
     tmp/slack-bench --load clustered --timers 100000 --span 10s --min-slack 50us --max-slack 50us
 
-Ten million timers take about half a minute for each load, and 460 MB.
+Two million timers over 200s take about 5.6 seconds for all five loads, and 55 MB. Five of those
+seconds are `--time`, which is half a second for each approach on each load. Ten million timers over
+10s take about 13 seconds and 160 MB.
 
 ## What's proved
 For every timer whose window fits in 64 bits:
@@ -57,12 +64,17 @@ For every timer whose window fits in 64 bits:
 - No time in the window has more trailing zero bits than the rounded expiry.
 - The fast rounding gives the same expiry as the reference, which clears one bit at a time, and
   neither can panic.
-- When tree coalescing returns, every timer has a fire time inside its own window.
-- Counting a list of fire times gives the number of different times in it.
+- When tree coalescing returns, it has as many fire times as timers.
+- A timer that's been packed into one word is the same when it's unpacked.
+- The fast division that makes the bursts gives the same result as plain division.
 
 ## What's only tested
+- That the tree gives every timer a fire time inside its own window.
 - That the tree finds the earliest overlapping group, stays balanced and doesn't panic. It's
-  compared with a model that tries every group. Its indexes are checked at run time.
+  compared with a model that tries every group, and on larger loads with a sorted list. Its indexes
+  are checked at run time.
+- That `unmerged`, `rounding` and `tree` are the numbers of different fire times.
 - That `fewest` is the best possible, against a search of every schedule for small windows.
-- The shape of the loads, and that a seed repeats them.
+- The shape of the loads, that a seed repeats them, and that timers are only packed if they fit.
+- That an approach's timing stops once it has had `--time` and six rounds.
 - The options, and that each count and timing reaches the right column of the report.

@@ -35,3 +35,15 @@ tr -d , < large | awk '
 longest=9223372036854775807ns
 "$PROGRAM" --span $longest --min-slack 0s --max-slack $longest --time 10ms > extreme
 check_wakeups extreme
+
+# Two million timers in each load. These counts are from the first, plain version of the program.
+"$PROGRAM" --timers 2000000 --span 200s --time 1ms > full
+check_timings full
+sed -n 5,9p full > counts
+diff - counts <<'END'
+bursty     1,990,005     5,573    7,099    3,281           0.79
+clustered  1,998,942    33,738   37,581   22,598           0.90
+loose      1,999,903   184,375  154,965  116,240           1.19
+patchy     1,999,972   495,035  364,613  309,480           1.36
+uniform    1,999,986   733,795  513,953  458,130           1.43
+END
