@@ -15,12 +15,6 @@ proof fn is_close(number: Int, value: Int, reciprocal: Int, estimate: Int) {
   require (1 << 64) - value <= reciprocal * value < 1 << 64
   require estimate * (1 << 64) <= number * reciprocal < (estimate + 1) * (1 << 64)
   claim estimate * value <= number < (estimate + 2) * value
-
-  prove estimate * value * (1 << 64) <= number * (reciprocal * value)
-  prove number * (reciprocal * value) <= number * (1 << 64)
-  prove number * (reciprocal * value) < (estimate + 1) * value * (1 << 64)
-  prove number * ((1 << 64) - value) <= number * (reciprocal * value)
-  prove number * value < (1 << 64) * value
 }
 
 pub inline fn Divisor.divide(self, number: u64) -> u64 {
