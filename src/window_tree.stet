@@ -2,7 +2,6 @@
 // put them in order, and a branch needs no note of the latest end below it.
 //
 // A window is kept as a Timer, whose deadline is the window's start.
-import hint
 import ./layout { Layout }
 import ./timer { Timer }
 
@@ -70,7 +69,6 @@ pub inline fn WindowTree.first_reaching(self, time: u64, guess: Size) -> Place {
   slot = @leaves[guess].slot_for(@layout, time)
   if slot < @leaves[guess].size { return Place { leaf: guess, slot } }
 
-  hint.cold_path()
   var node = @root
   for _ in 0..@height { node = @branches[node].child_for(time) }
   Place { leaf: node, slot: @leaves[node].slot_for(@layout, time) }
