@@ -45,27 +45,39 @@ fn count_wakeups<L: Layout>(layout: L, chosen: [Load], shape: Shape) -> List<wak
   chosen.map(load => wakeups.count(shape.timers, i => in_order.timer_at(load, i)))
 }
 
-// The two take turns in each round, so a busy moment on the machine slows both. It also
-// returns the tree's wakeups, which saves building the tree once more to count them.
+// It also returns the tree's wakeups, which saves building the tree once more to count them.
 fn time_both<L: Layout>(layout: L, timers: [L.Packed], time_per_case: Duration) -> (Timings, Size) {
-  inputs = timing.inputs([timers])
-  var for_rounding = Budget.new(time_per_case), for_tree = Budget.new(time_per_case)
   var tree_wakeups: Size = 0
-  report = timing.run(timing.Options { time_per_case }, (edit bench) => {
-    for_rounding.run_round(
-      () => bench.time("rounding", inputs, batch => rounding.fire_times(layout, batch))
-    )
-    for_tree.run_round(() => bench.time("tree", inputs, batch => {
+  timings = time_in_turns(
+    timers,
+    time_per_case,
+    batch => rounding.fire_times(layout, batch),
+    batch => {
       schedule = coalescing.schedule(layout, batch)
       tree_wakeups = schedule.wakeups
       schedule
-    }))
+    },
+  )
+
+  (timings, tree_wakeups)
+}
+
+// The two take turns in each round, so a busy moment on the machine slows both.
+fn time_in_turns<T, R: Owned + Equal, S: Owned + Equal>(
+  timers: [T],
+  time_per_case: Duration,
+  run_rounding: fn([T]) -> R,
+  run_tree: fn([T]) -> S,
+) -> Timings {
+  inputs = timing.inputs([timers])
+  var for_rounding = Budget.new(time_per_case), for_tree = Budget.new(time_per_case)
+  report = timing.run(timing.Options { time_per_case }, (edit bench) => {
+    for_rounding.run_round(() => bench.time("rounding", inputs, run_rounding))
+    for_tree.run_round(() => bench.time("tree", inputs, run_tree))
   })
 
-  timings = Timings {
+  Timings {
     rounding: report.get("rounding") else panic("rounding was timed"),
     tree: report.get("tree") else panic("the tree was timed"),
   }
-
-  (timings, tree_wakeups)
 }
