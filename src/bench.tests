@@ -26,3 +26,37 @@ test "each timing is filed under its own approach" {
   (timings, _) = time_both(Wide {}, [Timer { deadline: 5, slack: 9 }], 1ms)
   expect timings.rounding.name == "rounding" and timings.tree.name == "tree"
 }
+
+// A clock that only moves when an approach works, and by a nanosecond each time that it's read.
+shared type WorkClock { ns: Int = 0 }
+
+fn WorkClock.work(edit self, ns: Int) { @ns += ns }
+
+WorkClock is FineClock {
+  fn nanos(edit self) -> Int {
+    @ns += 1
+    @ns
+  }
+}
+
+WorkClock is Clock {
+  fn now(edit self) -> Moment { Moment.epoch() + @monotonic_micros() * 1us }
+
+  fn monotonic(edit self) -> MonotonicTime {
+    MonotonicTime.distant_past() + @monotonic_micros() * 1us
+  }
+
+  fn monotonic_micros(edit self) -> Int { @nanos() / 1000 }
+}
+
+// How many rounds are behind each timing, if every pass over the timers takes this long.
+fn rounds_timed(time: Duration, rounding_ns: Int, tree_ns: Int) -> (Size, Size) {
+  with Clock, FineClock = WorkClock {} {
+    timings = time_in_turns([0], time, _ => Clock.work(rounding_ns), _ => Clock.work(tree_ns))
+    (timings.rounding.samples_ns.size, timings.tree.samples_ns.size)
+  }
+}
+
+test "rounding isn't timed on its own once the tree has had its time" {
+  expect rounds_timed(500ms, 500_000, 23_000_000) == (22, 22)
+}
