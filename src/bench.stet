@@ -10,8 +10,10 @@ import ./wakeups
 // `unmerged` is what the timers would need if each fired at its soft deadline.
 pub data WakeupCounts { unmerged: Size, rounding: Size, tree: Size, fewest: Size }
 
-// How long each approach takes to give all of a load's timers their fire times.
+// How long each approach takes to give all of a load's timers their fire times, in each of the
+// rounds that they shared.
 pub data Timings { rounding: timing.Case, tree: timing.Case }
+  where rounding.samples_ns.size == tree.samples_ns.size
 
 pub data Measurement { load: Load, wakeups: WakeupCounts, timings: Timings }
 

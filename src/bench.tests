@@ -28,7 +28,7 @@ test "each timing is filed under its own approach" {
 }
 
 // A clock that only moves when an approach works, and by a nanosecond each time that it's read.
-shared type WorkClock { ns: Int = 0 }
+shared type WorkClock { ns: Int = 0, turns: List<Turn> = [] }
 
 fn WorkClock.work(edit self, ns: Int) { @ns += ns }
 
@@ -59,4 +59,74 @@ fn rounds_timed(time: Duration, rounding_ns: Int, tree_ns: Int) -> (Size, Size) 
 
 test "rounding isn't timed on its own once the tree has had its time" {
   expect rounds_timed(500ms, 500_000, 23_000_000) == (22, 22)
+}
+
+type Approach = rounding | tree
+
+// An approach's passes over the timers, from when it took over until the other did.
+data Turn { approach: Approach, pass_ms: Int, total_ms: Int = 0 }
+
+// How long a pass takes in each of an approach's turns, starting with the warm-up. It repeats.
+type PassTimes = List<PassMs> where it.size > 0
+type PassMs = Int where 1 <= it <= 1000
+type TimeMs = Int where 1 <= it <= 5000
+
+fn WorkClock.make_pass(edit self, approach: Approach, times: PassTimes) {
+  if @turns.last()?.approach != approach {
+    @turns.push(Turn { approach, pass_ms: times[@turns.size / 2 % times.size] })
+  }
+
+  edit turn = @turns[@turns.size - 1]
+  turn.total_ms += turn.pass_ms
+  @ns += turn.pass_ms * 1_000_000
+}
+
+fn check_turns(time_ms: TimeMs, rounding_ms: PassTimes, tree_ms: PassTimes) {
+  timers = [3, 1, 2]
+  (timings, all_turns) = with Clock, FineClock = WorkClock {} {
+    timed = time_in_turns(
+      timers,
+      time_ms * 1ms,
+      batch => {
+        expect batch == timers
+        Clock.make_pass(:rounding, rounding_ms)
+      },
+      batch => {
+        expect batch == timers
+        Clock.make_pass(:tree, tree_ms)
+      },
+    )
+
+    (timed, Clock.turns)
+  }
+
+  // Each timing has a sample from each of its turns after the warm-up, and no others.
+  after_warm_up = all_turns[2..]
+  rounding_turns = after_warm_up.filter(turn => turn.approach == :rounding)
+  tree_turns = after_warm_up.filter(turn => turn.approach == :tree)
+  expect rounding_turns.size == tree_turns.size
+  for (case, turns) in [(timings.rounding, rounding_turns), (timings.tree, tree_turns)] {
+    expect case.samples_ns.map(ns => (ns / 1e6).round()) == turns.map(turn => F64(turn.pass_ms))
+  }
+
+  expect tree_turns.size == rounds_due(time_ms, rounding_turns, tree_turns)
+}
+
+// The first round from the sixth on by which either has had its time, or else the hundredth.
+fn rounds_due(time_ms: TimeMs, rounding_turns: [Turn], tree_turns: [Turn]) -> Int {
+  for rounds in 6..100 {
+    for turns in [rounding_turns, tree_turns] {
+      if turns.first_items(rounds).sum(turn => turn.total_ms) >= time_ms { return rounds }
+    }
+  }
+
+  100
+}
+
+test "the approaches take turns until either has had its time" (
+  time_ms: TimeMs,
+  rounding_ms: PassTimes,
+  tree_ms: PassTimes,
+) {
+  check_turns(time_ms, rounding_ms, tree_ms)
 }
