@@ -21,6 +21,8 @@
 5. The wakeups that are reported are the number of different fire times.
 6. The comparison is fair: both approaches get the same timers, and the same options give the same
    timers on every run.
+7. The two approaches are timed in turns, over the same rounds. Both timings and both spreads in a
+   row come from those rounds.
 
 ## Other rules
 - A window includes both of its ends, so two windows that only touch can share a wakeup.
@@ -32,8 +34,8 @@
 - The span and the slacks are whole nanoseconds below 2^63. A fraction of a nanosecond is dropped.
 - Loads are reported once each, from bursty to uniform, however `--load` names them. Leaving one
   out doesn't change another's timers.
-- After a warm-up, each approach is timed for about `--time`. It gets 100 rounds of whole passes
-  over the load, which can add up to less than that, and stops early once it has had `--time`. A
-  load that's too slow to fit still gets six rounds, so it takes longer.
+- A load's timing ends for both approaches together: once either has had `--time` and there have
+  been six rounds, or else after the hundredth. The warm-up doesn't count. A round is whole passes
+  over the load, so 100 can add up to less than `--time`, and six to more.
 - The exit code is 2 for a wrong option, 1 if the report can't be written, and 102 if the timers
   don't fit in memory.

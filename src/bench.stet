@@ -64,7 +64,8 @@ fn time_both<L: Layout>(layout: L, timers: [L.Packed], time_per_case: Duration) 
   (timings, tree_wakeups)
 }
 
-// The two take turns in each round, so a busy moment on the machine slows both.
+// The two take turns in each round, so a busy moment on the machine slows both. They also stop
+// together, since one that went on alone would have the caches to itself.
 fn time_in_turns<T, R: Owned + Equal, S: Owned + Equal>(
   timers: [T],
   time_per_case: Duration,
@@ -74,6 +75,7 @@ fn time_in_turns<T, R: Owned + Equal, S: Owned + Equal>(
   inputs = timing.inputs([timers])
   var for_rounding = Budget.new(time_per_case), for_tree = Budget.new(time_per_case)
   report = timing.run(timing.Options { time_per_case }, (edit bench) => {
+    if for_rounding.is_spent() or for_tree.is_spent() { return }
     for_rounding.run_round(() => bench.time("rounding", inputs, run_rounding))
     for_tree.run_round(() => bench.time("tree", inputs, run_tree))
   })

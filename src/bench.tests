@@ -39,26 +39,28 @@ WorkClock is FineClock {
   }
 }
 
-WorkClock is Clock {
-  fn now(edit self) -> Moment { Moment.epoch() + @monotonic_micros() * 1us }
-
-  fn monotonic(edit self) -> MonotonicTime {
-    MonotonicTime.distant_past() + @monotonic_micros() * 1us
-  }
-
-  fn monotonic_micros(edit self) -> Int { @nanos() / 1000 }
-}
-
 // How many rounds are behind each timing, if every pass over the timers takes this long.
 fn rounds_timed(time: Duration, rounding_ns: Int, tree_ns: Int) -> (Size, Size) {
-  with Clock, FineClock = WorkClock {} {
-    timings = time_in_turns([0], time, _ => Clock.work(rounding_ns), _ => Clock.work(tree_ns))
+  with FineClock = WorkClock {} {
+    timings =
+      time_in_turns([0], time, _ => FineClock.work(rounding_ns), _ => FineClock.work(tree_ns))
     (timings.rounding.samples_ns.size, timings.tree.samples_ns.size)
   }
 }
 
 test "rounding isn't timed on its own once the tree has had its time" {
   expect rounds_timed(500ms, 500_000, 23_000_000) == (22, 22)
+}
+
+test "timing ends for both when either has had its time and six rounds, or after a hundred" {
+  expect rounds_timed(500ms, 23_000_000, 500_000) == (22, 22)
+  expect rounds_timed(500ms, 500_000, 2_000_000_000) == (6, 6)
+  expect rounds_timed(500ms, 3_600_000, 3_600_000) == (100, 100)
+}
+
+test "both stop together even if a round is shorter than a microsecond" {
+  (rounding, tree) = rounds_timed(each(1..6) * 1us, 10, each(20, 50, 100, 170))
+  expect rounding == tree and tree >= 6
 }
 
 type Approach = rounding | tree
@@ -83,21 +85,21 @@ fn WorkClock.make_pass(edit self, approach: Approach, times: PassTimes) {
 
 fn check_turns(time_ms: TimeMs, rounding_ms: PassTimes, tree_ms: PassTimes) {
   timers = [3, 1, 2]
-  (timings, all_turns) = with Clock, FineClock = WorkClock {} {
+  (timings, all_turns) = with FineClock = WorkClock {} {
     timed = time_in_turns(
       timers,
       time_ms * 1ms,
       batch => {
         expect batch == timers
-        Clock.make_pass(:rounding, rounding_ms)
+        FineClock.make_pass(:rounding, rounding_ms)
       },
       batch => {
         expect batch == timers
-        Clock.make_pass(:tree, tree_ms)
+        FineClock.make_pass(:tree, tree_ms)
       },
     )
 
-    (timed, Clock.turns)
+    (timed, FineClock.turns)
   }
 
   // Each timing has a sample from each of its turns after the warm-up, and no others.
@@ -129,4 +131,10 @@ test "the approaches take turns until either has had its time" (
   tree_ms: PassTimes,
 ) {
   check_turns(time_ms, rounding_ms, tree_ms)
+}
+
+test "the approaches take turns through uneven rounds and a slow warm-up" {
+  check_turns(7, [1], [2])
+  check_turns(500, [1, 1, 90], [20, 40])
+  check_turns(500, [1], [1000] + List.filled(100, 50))
 }

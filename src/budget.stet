@@ -1,21 +1,23 @@
-// Stops timing an approach once it has had its time. By itself, extra/timing rounds each round up
-// to whole calls, and lets a slow case run for twice as long as it was given.
+// Says when an approach has had its time. By itself, extra/timing rounds each round up to whole
+// calls, and only stops a slow case at twice its time, while the other cases go on.
 
 // With fewer rounds, extra/timing can't call either approach faster.
 const min_rounds = 6
 
-pub type Budget { time_left: Duration, is_warm: Bool = false, rounds: Int = 0 }
+pub type Budget { time: Duration, used_ns: Int = 0, is_warm: Bool = false, rounds: Int = 0 }
 
-pub fn Budget.new(time: Duration) -> Budget { Budget { time_left: time } }
+pub fn Budget.new(time: Duration) -> Budget { Budget { time } }
 
-// Runs a round, unless the time is used up. The first is a warm-up, which doesn't count.
+pub fn Budget.is_spent(self) -> Bool { @used_ns / 1000 >= @time.micros() and @rounds >= min_rounds }
+
+// Runs a round and counts its time. The first is a warm-up, which doesn't count.
 pub fn Budget.run_round(edit self, round: fn()) {
-  if @time_left <= 0s and @rounds >= min_rounds { return }
-
-  start = Clock.monotonic()
+  // This is extra/timing's own clock. A coarser one could miss short rounds, and then extra/timing
+  // would stop one approach before its budget was spent.
+  start = FineClock.nanos()
   round()
   if @is_warm {
-    @time_left -= Clock.monotonic() - start
+    @used_ns += FineClock.nanos() - start
     @rounds += 1
   }
 

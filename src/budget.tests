@@ -5,6 +5,7 @@ fn rounds_run(time: Duration, warm_up: Duration, round: Duration) -> Int {
   var budget = Budget.new(time), rounds = 0
   budget.run_round(() => { _ = tasks.sleep(warm_up) })
   for _ in 0..100 {
+    if budget.is_spent() { break }
     budget.run_round(() => {
       _ = tasks.sleep(round)
       rounds += 1
