@@ -33,3 +33,32 @@ test "each figure is in its own column, and times are for one timer" {
   expect text(shape, [measured(:bursty, steady, uneven), measured(:uniform, uneven, steady)])
     == expected
 }
+
+// The cells of a load's row of timings, from how long one timer took in each round.
+fn timing_row(rounding_ns: List<F64>, tree_ns: List<F64>) -> List<Text> {
+  table_text = timing_table([measured(:loose, rounding_ns, tree_ns)], 1)
+  table_text.lines()[1]
+    .split_text("  ")
+    .filter(cell => not cell.is_blank())
+    .map(cell => "{cell.trim()}")
+}
+
+test "the ratio is the larger timing over the smaller, however uneven the rounds were" {
+  // Round by round, rounding is 20, 20, 20, 40, 100, 80 and 20 times as fast.
+  rounding: List<F64> = [1.0, 1.0, 0.5, 0.5, 0.25, 0.25, 0.5]
+  tree: List<F64> = [20.0, 20.0, 10.0, 20.0, 25.0, 20.0, 10.0]
+  expect timing_row(rounding, tree) is [_, "0.50", _, "20.00", _, "40.00x faster"]
+  expect timing_row(tree, rounding) is [_, "20.00", _, "0.50", _, "40.00x slower"]
+}
+
+test "a row only says faster if rounding's timing is the smaller" {
+  // Rounding wins five of these seven rounds, and yet its median is the larger.
+  rounding: List<F64> = [1.0, 2.0, 3.0, 8.0, 9.0, 10.0, 11.0]
+  tree: List<F64> = [2.0, 3.0, 4.0, 4.0, 4.0, 20.0, 22.0]
+  expect timing_row(rounding, tree) is [_, "8.00", _, "4.00", _, "not clear (2.00x slower)"]
+}
+
+test "with equal timings, rounding is neither faster nor slower" {
+  steady = List.filled(6, 3.0)
+  expect timing_row(steady, steady) is [_, "3.00", _, "3.00", _, "not clear (1.00x)"]
+}
