@@ -62,3 +62,28 @@ test "with equal timings, rounding is neither faster nor slower" {
   steady = List.filled(6, 3.0)
   expect timing_row(steady, steady) is [_, "3.00", _, "3.00", _, "not clear (1.00x)"]
 }
+
+// What rounding and the tree took in each round.
+type Rounds = List<(Nanoseconds, Nanoseconds)> where it.size > 0
+type Nanoseconds = u32 where it > 0
+
+fn median(samples: [F64]) -> F64 {
+  in_order = samples.sorted_by(sample => sample)
+  (in_order[(samples.size - 1) / 2] + in_order[samples.size / 2]) / 2.0
+}
+
+test "a row's ratio always agrees with its two timings" (rounds: Rounds) {
+  (rounding_ns, tree_ns) = (rounds.map(round => F64(round.0)), rounds.map(round => F64(round.1)))
+  [_, rounding_cell, _, tree_cell, _, verdict] =
+    timing_row(rounding_ns, tree_ns) else panic("a row has six cells")
+
+  // These are whole or half nanoseconds, so printing them loses nothing.
+  rounding = rounding_cell.to_float() else panic("a timing is a number")
+  tree = tree_cell.to_float() else panic("a timing is a number")
+  expect rounding == median(rounding_ns) and tree == median(tree_ns)
+
+  ratio = verdict.trim_prefix("not clear (").trim_suffix(")")
+  expect ratio.starts_with("{(max(rounding, tree) / min(rounding, tree)).to_fixed(2)}x")
+  expect ratio.ends_with("faster") == (rounding < tree)
+  expect ratio.ends_with("slower") == (rounding > tree)
+}

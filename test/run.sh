@@ -21,9 +21,29 @@ check_timings() {
   ' "$1" || { echo "wrong timings:"; cat "$1"; exit 1; }
 }
 
+# Checks that each row's ratio is what its timings give, allowing for the rounding of all three.
+check_ratios() {
+  sed 's/not clear (//' "$1" | awk '
+    /^Nanoseconds per timer/ { inside = 1; getline; next }
+    inside {
+      large = $2 > $4 ? $2 : $4; small = $2 > $4 ? $4 : $2; ratio = $6 + 0
+      if (ratio + 0.005 < (large - 0.005) / (small + 0.005)) wrong = 1
+      if (ratio - 0.005 > (large + 0.005) / (small - 0.005)) wrong = 1
+      if ($2 < $4 && $7 !~ /^faster/ || $2 > $4 && $7 !~ /^slower/) wrong = 1
+    }
+    END { exit wrong }
+  ' || { echo "a ratio contradicts its timings:"; cat "$1"; exit 1; }
+}
+
 "$PROGRAM" > default
 check_wakeups default
 check_timings default
+check_ratios default
+
+# Here the tree has had its time long before the hundredth round.
+"$PROGRAM" --timers 1000000 --span 100s > million
+check_timings million
+check_ratios million
 
 # With no slack, hardly any timers merge, so the tree is as large as it gets.
 "$PROGRAM" --timers 1000000 --min-slack 0s --max-slack 0s --load uniform > large
@@ -39,6 +59,7 @@ check_wakeups extreme
 # Two million timers in each load. These counts are from the first, plain version of the program.
 "$PROGRAM" --timers 2000000 --span 200s --time 1ms > full
 check_timings full
+check_ratios full
 sed -n 5,9p full > counts
 diff - counts <<'END'
 bursty     1,990,005     5,573    7,099    3,281           0.79
