@@ -23,6 +23,8 @@
    timers on every run.
 7. The two approaches are timed in turns, over the same rounds. Both timings and both spreads in a
    row come from those rounds.
+8. A row's ratio always agrees with its two timings. It's the larger over the smaller, and says
+   "faster" only if rounding's is the smaller, and "slower" only if it's the larger.
 
 ## Other rules
 - A window includes both of its ends, so two windows that only touch can share a wakeup.

@@ -2,7 +2,7 @@
 import time { NanoDuration }
 import unicode
 import extra/timing
-import ./bench { Measurement }
+import ./bench { Measurement, Timings }
 import ./loads { Shape }
 
 pub fn text(shape: Shape, measurements: [Measurement]) -> Text {
@@ -49,7 +49,7 @@ fn timing_table(measurements: [Measurement], timers: Int) -> Text {
       spread(timings.rounding),
       time_per_timer(timings.tree, timers),
       spread(timings.tree),
-      "{timings.rounding.compare(timings.tree)}",
+      speed_ratio(timings),
     ])
   }
 
@@ -61,3 +61,22 @@ fn time_per_timer(case: timing.Case, timers: Int) -> Text {
 }
 
 fn spread(case: timing.Case) -> Text { "{(100.0 * case.relative_spread()).to_fixed(1)}%" }
+
+// The ratio and its direction come from the two medians, which are the row's timings. `compare`
+// only says whether the rounds bear that out: its own figure is the median of each round's ratio,
+// which can be far from the timings, or even point the other way.
+fn speed_ratio(timings: Timings) -> Text {
+  by_rounds = timings.rounding.compare(timings.tree)
+  if by_rounds is :too_short { return "too short to tell" }
+
+  (rounding, tree) = (timings.rounding.median(), timings.tree.median())
+  (ratio, is_clear) = if rounding < tree {
+    ("{(tree / rounding).to_fixed(2)}x faster", by_rounds is :faster(_))
+  } else if rounding > tree {
+    ("{(rounding / tree).to_fixed(2)}x slower", by_rounds is :slower(_))
+  } else {
+    ("1.00x", false)
+  }
+
+  if is_clear { ratio } else { "not clear ({ratio})" }
+}

@@ -63,6 +63,27 @@ test "with equal timings, rounding is neither faster nor slower" {
   expect timing_row(steady, steady) is [_, "3.00", _, "3.00", _, "not clear (1.00x)"]
 }
 
+test "a row isn't clear if its rounds and its timings disagree" {
+  // Rounding is twice as fast in 20 of the 21 rounds, and the other round holds both medians.
+  rounding = List.filled(10, 1.0) + [8.0] + List.filled(10, 10.0)
+  tree = List.filled(10, 2.0) + [4.0] + List.filled(10, 20.0)
+  expect timing_row(rounding, tree) is [_, "8.00", _, "4.00", _, "not clear (2.00x slower)"]
+  expect timing_row(tree, rounding) is [_, "4.00", _, "8.00", _, "not clear (2.00x faster)"]
+}
+
+test "a row says so if its rounds are too uneven or too short to tell" {
+  steady = List.filled(6, 20.0)
+  expect timing_row(List.filled(5, 0.5) + [30.0], steady)
+    is [_, "0.50", _, "20.00", _, "not clear (40.00x faster)"]
+  expect timing_row(List.filled(6, 0.0), steady) is [.., "too short to tell"]
+  expect timing_row(steady, List.filled(6, 0.0)) is [.., "too short to tell"]
+}
+
+test "the ratio is taken before the timings are rounded" {
+  expect timing_row(List.filled(6, 0.474), List.filled(6, 23.214))
+    is [_, "0.47", _, "23.21", _, "48.97x faster"]
+}
+
 // What rounding and the tree took in each round.
 type Rounds = List<(Nanoseconds, Nanoseconds)> where it.size > 0
 type Nanoseconds = u32 where it > 0
