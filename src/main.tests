@@ -52,15 +52,19 @@ test "chosen loads run once each, from bursty to uniform" with scenarios {
   })
 }
 
-table Mistake    | arguments: Str                      | message: Str {
-  no_timers      | "--timers 0"                        | "--timers must be 1 to 281474976710656"
-  no_span        | "--span 0s"                         | "--span must be above 0"
-  no_unit        | "--span 5"                          | "--span isn't valid"
-  huge_slack     | "--max-slack 9223372036854775808ns" | "--max-slack isn't valid"
-  negative_slack | "--min-slack -1ns"                  | "--min-slack can't be negative"
-  crossed_slack  | "--min-slack 2ms --max-slack 1ms"   | "--min-slack is above --max-slack"
-  no_time        | "--time 0s"                         | "--time must be above 0"
-  unknown_load   | "--load x"                          | "--load has to be one of bursty, clustered, loose, patchy, uniform"
+table Mistake    | arguments: Str                             | message: Str {
+  no_timers      | "--timers 0"                               | "--timers must be 1 to 281474976710656"
+  no_span        | "--span 0s"                                | "--span must be above 0"
+  no_unit        | "--span 5"                                 | "--span isn't valid"
+  huge_slack     | "--max-slack 9223372036854775808ns"        | "--max-slack isn't valid"
+  negative_slack | "--min-slack -1ns"                         | "--min-slack can't be negative"
+  crossed_slack  | "--min-slack 2ms --max-slack 1ms"          | "--min-slack is above --max-slack"
+  no_time        | "--time 0s"                                | "--time must be above 0"
+  large_no_time  | "--timers 1000000 --span 100s --time 0s"   | "--time must be above 0"
+  negative_time  | "--timers 2000000 --span 200s --time -1ms" | "--time has to be a length of time, such as 250ms, 30s or 1h30m"
+  no_time_unit   | "--load loose --time 500"                  | "--time has to be a length of time, such as 250ms, 30s or 1h30m"
+  time_no_timers | "--timers 0 --time 1ms"                    | "--timers must be 1 to 281474976710656"
+  unknown_load   | "--load x"                                 | "--load has to be one of bursty, clustered, loose, patchy, uniform"
 }
 
 test "a wrong option is refused" with scenarios {
