@@ -1,16 +1,9 @@
 # Notes
 
 ## Open questions about the spec
-- **Does merging two windows keep their union or their overlap?** Their overlap. A union could put
-  a fire time outside a timer's own window, which the spec forbids.
-- **Does the tree see all the timers at once?** No. It takes them one at a time, as an event loop
-  would, and never moves a timer to another group. So it may wake more often than the best
-  schedule. It does read ahead to prefetch memory, which changes its timing but no timer's group.
-- **May loads be timed side by side, to finish sooner?** No. With four at once, both approaches
-  measured about 30% slower, or worse. So a run takes about `--time` for each approach on each load,
-  however fast the code is.
-- **What if the deadline plus the slack doesn't fit in 64 bits?** There is no such timer, and no
-  options can generate one.
+- **What does a row say when its rounds are too uneven to tell?** The ticket wants the ratio however
+  uneven they were, and also wants the row to say so. It does both, as in
+  `not clear (40.00x faster)`. A row that's too short to tell has no ratio.
 
 ## Rules that must always hold
 1. A rounded timer never fires before its soft deadline, or after that plus its slack.
@@ -27,8 +20,11 @@
    "faster" only if rounding's is the smaller, and "slower" only if it's the larger.
 
 ## Other rules
+- A window fits in 64 bits. No options can generate a timer whose deadline plus its slack doesn't.
 - A window includes both of its ends, so two windows that only touch can share a wakeup.
 - Time 0 has 64 trailing zero bits, so a timer whose deadline is 0 rounds to 0.
+- The tree takes timers one at a time, and never moves one to another group, so it may wake more
+  often than the best schedule. It may read ahead to prefetch, which changes no timer's group.
 - A timer that overlaps several groups joins the earliest. A group fires at the end of its window.
 - All of a load's timers are set before any fires, in random order, and none is canceled.
 - Deadlines are from 0 up to, but not including, `--span`. Each slack is drawn evenly from
@@ -36,6 +32,7 @@
 - The span and the slacks are whole nanoseconds below 2^63. A fraction of a nanosecond is dropped.
 - Loads are reported once each, from bursty to uniform, however `--load` names them. Leaving one
   out doesn't change another's timers.
+- Loads are timed one after another, never side by side.
 - A load's timing ends for both approaches together: once either has had `--time` and there have
   been six rounds, or else after the hundredth. The warm-up doesn't count. A round is whole passes
   over the load, so 100 can add up to less than `--time`, and six to more.
