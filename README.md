@@ -30,17 +30,26 @@ on the machine.
 
     Nanoseconds per timer
     load       rounding  spread   tree  spread  rounding is
-    bursty         0.71   28.7%  18.37   41.5%  25.94x faster
-    clustered      0.71    4.1%  15.66    4.3%  22.11x faster
-    loose          0.71    5.1%  20.15    6.2%  28.38x faster
-    patchy         0.72   40.8%  26.64   50.1%  37.41x faster
-    uniform        0.72   48.2%  31.12   50.3%  42.90x faster
+    bursty         0.47    4.2%  12.65    4.1%  26.94x faster
+    clustered      0.47    2.8%  11.21    3.8%  23.91x faster
+    loose          0.46    3.2%  13.37    3.4%  29.26x faster
+    patchy         0.45    2.4%  16.78    2.6%  37.07x faster
+    uniform        0.45    3.4%  19.40    2.9%  42.68x faster
 
 - `unmerged` is the wakeups if each timer fired at its soft deadline, and `fewest` is the best that
   any schedule could do. Where `rounding/tree` is above 1, the tree wakes the machine less often.
 - A timing is the median of many rounds, and `spread` is their interquartile range. It covers
   choosing a fire time for every timer, allocation included. It leaves out the queue that a
   scheduler needs to fire rounded timers in order, a job that the tree could also do.
+- The approaches take turns in every round, so all of a row's figures come from the same rounds.
+  After a warm-up, both stop once either has had `--time` and there have been six rounds, or else
+  after the hundredth.
+- `rounding is` gives the larger of the row's two timings over the smaller, taken before they're
+  rounded for printing. It says `faster` if rounding's is the smaller, and `slower` if it's the
+  larger.
+- The ratio is shown as `not clear (1.02x faster)` if the rounds don't bear it out: round by round,
+  the two are typically within 5%, or too many rounds point the other way. A tie is
+  `not clear (1.00x)`. A timing that's near the clock's own cost gives `too short to tell`.
 - Both timings are for a stream of timers. Rounding does several at once where the processor can,
   and the tree prefetches the leaves of the next few. A loop that sets one timer at a time would pay
   more for each.
@@ -54,9 +63,10 @@ rounding is faster and also wakes less often:
 
     tmp/slack-bench --load clustered --timers 100000 --span 10s --min-slack 50us --max-slack 50us
 
-Two million timers over 200s take about 5.6 seconds for all five loads, and 55 MB. Five of those
-seconds are `--time`, which is half a second for each approach on each load. Ten million timers over
-10s take about 13 seconds and 160 MB.
+Two million timers over 200s take about 3.5 seconds for all five loads, and 55 MB. Most of that is
+`--time`, which is half a second for the tree on each load. Rounding then costs 1.2 to 1.4 ns a
+timer, and is 10 to 26 times as fast as the tree. Ten million timers over 10s take about 7 seconds
+and 160 MB.
 
 ## What's proved
 For every timer whose window fits in 64 bits:
@@ -76,5 +86,7 @@ For every timer whose window fits in 64 bits:
 - That `unmerged`, `rounding` and `tree` are the numbers of different fire times.
 - That `fewest` is the best possible, against a search of every schedule for small windows.
 - The shape of the loads, that a seed repeats them, and that timers are only packed if they fit.
-- That an approach's timing stops once it has had `--time` and six rounds.
+- That the approaches take turns on the same timers, and stop together after the right round. That
+  both have the same number of rounds is also checked on every run.
+- That a row's ratio agrees with its two timings, on generated rounds and on real ones.
 - The options, and that each count and timing reaches the right column of the report.
