@@ -47,7 +47,7 @@ fn count_wakeups<L: Layout>(layout: L, chosen: [Load], shape: Shape) -> List<wak
   chosen.map(load => wakeups.count(shape.timers, i => in_order.timer_at(load, i)))
 }
 
-// It also returns the tree's wakeups, which saves building the tree once more to count them.
+// Returns the tree's wakeups with the timings, which saves building it once more to count them.
 fn time_both<L: Layout>(layout: L, timers: [L.Packed], time_per_case: Duration) -> (Timings, Size) {
   var tree_wakeups: Size = 0
   timings = time_in_turns(
