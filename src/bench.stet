@@ -30,6 +30,8 @@ fn measure_in<L: Layout>(
   shape: Shape,
   time_per_case: Duration,
 ) -> List<Measurement> {
+  proved require shape.fits(layout)
+
   all_counts = count_wakeups(layout, chosen, shape)
   List.filled_by(chosen.size, i => {
     (load, counts) = (chosen[i], all_counts[i])
@@ -43,6 +45,8 @@ fn WakeupCounts.of(counts: wakeups.Counts, tree: Size) -> WakeupCounts {
 }
 
 fn count_wakeups<L: Layout>(layout: L, chosen: [Load], shape: Shape) -> List<wakeups.Counts> {
+  proved require shape.fits(layout)
+
   in_order = loads.in_order(layout, shape)
   chosen.map(load => wakeups.count(shape.timers, i => in_order.timer_at(load, i)))
 }

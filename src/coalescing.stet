@@ -1,6 +1,6 @@
 // Merges timers whose windows overlap into groups, each of which fires at one time.
 import cpu/simd512
-import ./layout { Layout }
+import ./layout { Layout, holds }
 import ./timer { Timer, is_in_window }
 import ./window_tree { WindowTree, first_leaf }
 
@@ -12,6 +12,9 @@ const lead = 8
 // Adds a timer to the earliest group whose window overlaps its own, and shrinks that window to the
 // overlap. If there's none, it starts a group. Returns the group.
 inline fn join_group<L: Layout>(edit tree: WindowTree<L>, timer: Timer, leaf_guess: Size) -> Size {
+  proved require holds(tree.layout, timer)
+  claim tree.layout == old tree.layout
+
   place = tree.first_reaching(timer.deadline, leaf_guess)
   if tree.window_at(place) is some(window) and window.deadline <= timer.latest() {
     (start, end) = (max(window.deadline, timer.deadline), min(window.latest(), timer.latest()))

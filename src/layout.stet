@@ -7,9 +7,17 @@ pub trait Layout: Plain {
   type Packed: Plain
   type Index: Plain
 
+  // The latest deadline and the largest slack that it can hold.
+  spec max_deadline(self) -> Int
+  spec max_slack(self) -> Int
+
   pack(self, timer: Timer) -> Self.Packed uses nothing
+    proved require timer.deadline <= @max_deadline() and timer.slack <= @max_slack()
+    claim @unpack(result) == timer
+    claim never panics
 
   unpack(self, packed: Self.Packed) -> Timer uses nothing
+    claim result.deadline <= @max_deadline() and result.slack <= @max_slack()
     claim never panics
 
   // A timer whose window ends no sooner than any other starts.
@@ -22,10 +30,16 @@ pub trait Layout: Plain {
   unpack_index(index: Self.Index) -> Size uses nothing
 }
 
+pub spec fn holds<L: Layout>(layout: L, timer: Timer) -> Bool {
+  timer.deadline <= layout.max_deadline() and timer.slack <= layout.max_slack()
+}
+
 // Holds any timers.
 pub data Wide {}
 
 pub Wide is Layout {
+  spec fn max_deadline(self) -> Int { u64.max_value() }
+  spec fn max_slack(self) -> Int { u64.max_value() }
   inline fn pack(self, timer: Timer) -> Timer { timer }
   inline fn unpack(self, packed: Timer) -> Timer { packed }
   inline fn padding() -> Timer { Timer { deadline: u64.max_value(), slack: 0 } }
@@ -41,15 +55,20 @@ pub type Narrow { slack_bits: SlackBits }
 
 // Returns none unless it can hold this many timers, with deadlines and slacks up to these.
 pub fn Narrow.fitting(timers: Size, max_deadline: u64, max_slack: u64) -> Narrow? {
+  claim if result is some(narrow) {
+    max_deadline <= narrow.max_deadline() and max_slack <= narrow.max_slack()
+  }
+
   slack_bits = try SlackBits.of(max_slack.bit_width())
   if timers > u32.max_value() or max_deadline.bit_width() + slack_bits > 64 { return none }
   Narrow { slack_bits }
 }
 
 pub Narrow is Layout {
-  inline fn pack(self, timer: Timer) -> u64 {
-    claim @unpack(result) == timer
+  spec fn max_deadline(self) -> Int { u64.max_value() >> @slack_bits }
+  spec fn max_slack(self) -> Int { (u64(1) << @slack_bits) - 1 }
 
+  inline fn pack(self, timer: Timer) -> u64 {
     if timer.slack >> @slack_bits != 0 { panic("the layout fits every slack") }
     (timer.deadline << @slack_bits) | timer.slack
   }

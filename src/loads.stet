@@ -25,7 +25,14 @@ pub type TimerCount = Int where 1 <= it <= 1 << 48  // No list can be longer.
 pub data Shape { timers: TimerCount, span: Int, min_slack: Int, max_slack: Int, seed: u64 }
   where span > 0, 0 <= min_slack <= max_slack
 
+// The layout can hold every timer that a load of this shape may have.
+pub spec fn Shape.fits<L: Layout>(self, layout: L) -> Bool {
+  @span - 1 <= layout.max_deadline() and @max_slack <= layout.max_slack()
+}
+
 pub fn Shape.narrow_layout(self) -> Narrow? {
+  claim if result is some(narrow) { @fits(narrow) }
+
   Narrow.fitting(@timers, u64(@span - 1), u64(@max_slack))
 }
 
@@ -34,6 +41,8 @@ const squeezes: List<Divisor> = Load.all.map(load => Divisor.new(u64(load.squeez
 type Bursts { period: Divisor, centers: List<Int> }
 
 fn Bursts.draw(edit rng: random.Rng, shape: Shape) -> Bursts {
+  claim every center in result.centers { 0 <= center < shape.span }
+
   period = shape.span.ceil_div(periods)
   centers = List.filled_by(shape.span.ceil_div(period), index => {
     start = index * period
@@ -45,6 +54,8 @@ fn Bursts.draw(edit rng: random.Rng, shape: Shape) -> Bursts {
 
 // A time stays in its period, and never passes another.
 inline fn Bursts.squeeze(self, time: Int, load: Load) -> u64 {
+  claim result <= time or any center in @centers { result <= center }
+
   center = @centers[Int(@period.divide(u64(time)))]
   offset = time - center
   u64(center + offset.sign() * Int(squeezes[Int(load)].divide(u64(offset.abs()))))
@@ -52,6 +63,8 @@ inline fn Bursts.squeeze(self, time: Int, load: Load) -> u64 {
 
 // The timers come in no order, as they would from callers with different timeouts.
 pub fn generate<L: Layout>(layout: L, load: Load, shape: Shape) -> List<L.Packed> {
+  proved require shape.fits(layout)
+
   var rng = random.new(shape.seed)
   bursts = Bursts.draw(edit rng, shape)
   List.filled_by(shape.timers, _ => {
@@ -65,6 +78,8 @@ pub fn generate<L: Layout>(layout: L, load: Load, shape: Shape) -> List<L.Packed
 pub type LoadsInOrder<L: Layout> { layout: L, bursts: Bursts, uniform: List<L.Packed> }
 
 pub fn in_order<L: Layout>(layout: L, shape: Shape) -> LoadsInOrder<L> {
+  proved require shape.fits(layout)
+
   var rng = random.new(shape.seed), uniform = generate(layout, :uniform, shape)
   L.sort_by_deadline(edit uniform)
   LoadsInOrder<L> { layout, bursts: Bursts.draw(edit rng, shape), uniform }
@@ -76,6 +91,8 @@ pub inline fn LoadsInOrder.timer_at(self, load: Load, position: Size) -> Timer {
 }
 
 fn draw_slack(edit rng: random.Rng, shape: Shape) -> Int {
+  claim shape.min_slack <= result <= shape.max_slack
+
   // `between` can't take a range of 2^63 numbers.
   if shape.max_slack - shape.min_slack == Int.max_value() { return Int(rng.next() >> 1) }
   rng.between(shape.min_slack, shape.max_slack)

@@ -2,7 +2,7 @@
 // put them in order, and a branch needs no note of the latest end below it.
 //
 // A window is kept as a Timer, whose deadline is the window's start.
-import ./layout { Layout }
+import ./layout { Layout, holds }
 import ./timer { Timer }
 
 // A node is split as soon as it has one item fewer than its width.
@@ -28,7 +28,7 @@ type Branch<L: Layout> {
 
 // Every leaf is `height` levels below the root. Groups are numbered in the order of insertion.
 pub type WindowTree<L: Layout> {
-  layout: L,
+  pub readonly layout: L,
   leaves: List<Leaf<L>>,
   branches: List<Branch<L>> = [],
   root: Size = 0,
@@ -81,6 +81,8 @@ pub inline fn WindowTree.window_at(self, place: Place) -> Timer? {
 
 // Replaces a window with a part of itself, which keeps the order. Returns its group.
 pub inline fn WindowTree.shrink(edit self, place: Place, part: Timer) -> Size {
+  proved require holds(@layout, part)
+
   edit leaf = @leaves[place.leaf]
   end = @layout.unpack(leaf.windows[place.slot]).latest()
   leaf.windows[place.slot] = @layout.pack(part)
@@ -92,6 +94,9 @@ pub inline fn WindowTree.shrink(edit self, place: Place, part: Timer) -> Size {
 // Adds a window that overlaps no other, at the place that `first_reaching` gave for its start.
 // Returns its group. Only the last leaf can get a new last window, so no fence changes.
 pub inline fn WindowTree.insert(edit self, place: Place, window: Timer) -> Size {
+  proved require holds(@layout, window)
+  claim @layout == old @layout
+
   group = @group_count
   @group_count += 1
 
