@@ -1,6 +1,8 @@
 import random
 import ./layout { Wide }
 
+const last_time = u64.max_value()
+
 type Order = rising | falling | shuffled
 
 fn WindowTree.place_for(self, time: u64) -> Place { @first_reaching(time, first_leaf) }
@@ -40,9 +42,9 @@ test "every window is found, whatever order they came in" {
 
 test "the tree stays shallow and about half full, even for sorted input" {
   tree = tree_of(5000, each(Order.all))
-  expect tree.height <= 3
+  expect tree.index.height <= 3
   expect tree.leaves.size <= 5000 / 15 + 1
-  expect tree.branches.size <= tree.leaves.size / 6 + 1
+  expect tree.index.branches.size <= tree.leaves.size / 6 + 1
 }
 
 test "a window that has shrunk is passed over" {
