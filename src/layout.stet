@@ -25,7 +25,8 @@ pub trait Layout: Plain {
 
   sort_by_deadline(edit timers: [Self.Packed]) uses nothing
 
-  // These store a number up to the count of timers, and read it back.
+  // These store a number up to `max_index`, and read it back.
+  spec max_index() -> Int
   pack_index(position: Size) -> Self.Index uses nothing
   unpack_index(index: Self.Index) -> Size uses nothing
 }
@@ -44,6 +45,7 @@ pub Wide is Layout {
   inline fn unpack(self, packed: Timer) -> Timer { packed }
   inline fn padding() -> Timer { Timer { deadline: u64.max_value(), slack: 0 } }
   fn sort_by_deadline(edit timers: [Timer]) { timers.sort_by(timer => timer.deadline) }
+  spec fn max_index() -> Int { Size.max_items() }
   inline fn pack_index(position: Size) -> Size { position }
   inline fn unpack_index(index: Size) -> Size { index }
 }
@@ -79,6 +81,7 @@ pub Narrow is Layout {
 
   inline fn padding() -> u64 { u64.max_value() }
   fn sort_by_deadline(edit timers: [u64]) { numbers.sort_u64s(edit timers) }
+  spec fn max_index() -> Int { u32.max_value() }
   inline fn pack_index(position: Size) -> u32 { u32(position) }
   inline fn unpack_index(index: u32) -> Size { index }
 }

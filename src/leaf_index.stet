@@ -1,6 +1,9 @@
 // The branches of a B+ tree, which say what leaf each time belongs to.
+part proofs/leaf_index
+
 import ./layout { Layout }
 import ./slices { insert_at }
+import ./span { Span, are_apart }
 
 // A branch is split as soon as it has one child fewer than its width.
 const branch_width = 16
@@ -21,47 +24,135 @@ pub type LeafIndex<L: Layout> {
   pub readonly branches: List<Branch<L>> = [],
   root: Size = 0,
   pub readonly height: Size = 0,
+  spans: ProofOnly<Spans> = proof_only(Spans { leaves: [all_times()], branches: [], levels: [] }),
+}
+
+// It ends after the last time, so that the last leaf's end is never taken for a fence.
+pub spec fn all_times() -> Span { Span { start: 0, end: 1 << 64 } }
+
+// The times that belong to each leaf.
+pub spec fn LeafIndex.leaf_spans(self) -> [Span] { @spans.leaves }
+
+pub spec fn LeafIndex.is_valid(self) -> Bool {
+  opaque
+
+  claim if result { are_apart(@leaf_spans()) }
+
+  @is_linked(no_split()) and @has_room() and @fence_count() == @spans.leaves.size - 1
+}
+
+// The leaf ends at `from`, and wouldn't be empty if it ended at `to`.
+pub spec fn can_move(spans: [Span], leaf: Int, from: Int, to: Int) -> Bool {
+  0 <= leaf < spans.size and spans[leaf].start <= to < from and spans[leaf].end == from
 }
 
 // The later half of a node, which has to be added to its parent, and the fence before it.
 pub data Split { fence: u64, node: Size }
 
 // Every time belongs to leaf 0 at first.
-pub fn LeafIndex.new<L: Layout>() -> LeafIndex<L> { LeafIndex<L> {} }
+pub fn LeafIndex.new<L: Layout>() -> LeafIndex<L> {
+  claim result.is_valid() and result.leaf_spans() == [all_times()]
+  claim never panics
 
-pub inline fn LeafIndex.leaf_for(self, time: u64) -> Size { @node_for(time, 0) }
+  LeafIndex<L> {}
+}
+
+pub inline fn LeafIndex.leaf_for(self, time: u64) -> Size {
+  proved require @is_valid()
+  claim result < @leaf_spans().size and @leaf_spans()[result].has(time)
+  claim never panics
+
+  @node_for(time, 0, proof_only(no_split()))
+}
 
 // Finds the leaf for each timer's deadline. The searches go down a level at a time, side by side,
 // so that their waits for memory overlap.
 pub inline fn LeafIndex.find_leaves(self, layout: L, timers: [L.Packed], edit found: [Size]) {
   require found.size == timers.size
+  proved require @is_valid()
+  claim every i in 0..timers.size {
+    found[i] < @leaf_spans().size and @leaf_spans()[found[i]].has(layout.unpack(timers[i]).deadline)
+  }
 
+  claim never panics
+
+  prove @is_linked(no_split())
   found.fill(@root)
-  for _ in 0..@height {
+  for depth in 0..@height {
+    invariant every j in 0..timers.size {
+      @spans.leads_to(layout.unpack(timers[j]).deadline, @height - depth, found[j])
+    }
+
     for i, timer in timers {
+      invariant every j in 0..timers.size {
+        @spans.leads_to(layout.unpack(timers[j]).deadline, @height - depth - Int(j < i), found[j])
+      }
+
       found[i] = @branches[found[i]].child_for(layout.unpack(timer).deadline)
     }
   }
 }
 
-// Ends a leaf earlier, and gives the times in between to the next.
-pub inline fn LeafIndex.move_fence(edit self, from: u64, to: u64) {
+// Ends `leaf` earlier, and gives the times in between to the next.
+pub inline fn LeafIndex.move_fence(edit self, from: u64, to: u64, leaf: ProofOnly<Size>) {
+  proved require @is_valid() and can_move(@leaf_spans(), leaf, from, to)
+  claim @is_valid() and @leaf_spans() == (old self).leaf_spans().map(span => span.moved(from, to))
+  claim never panics
+
+  spec before = self
+  prove before.is_linked(no_split())
   var node = @root
-  for _ in 0..@height {
+  for depth in 0..@height {
+    invariant @spans.leads_to(from, @height - depth, node)
+    invariant @branches.size == before.branches.size and @fence_count() == before.fence_count()
+    invariant every b in 0..@branches.size {
+      if @spans.levels[b] > @height - depth {
+        @branches[b].is_moved(before.branches[b], from, to)
+      } else {
+        identical(@branches[b], before.branches[b])
+      }
+    }
+
     edit branch = @branches[node]
     slot = branch.slot_for(from)
     if slot < branch.size - 1 and branch.fences[slot] == from { branch.fences[slot] = to }
     node = branch.child(slot)
   }
+
+  proof moving_keeps_nested(@spans, leaf, from, to)
+  prove every b in 0..@branches.size {
+    @branches[b].is_linked(
+      @spans.moved(from, to),
+      @spans.levels[b],
+      @spans.branches[b].moved(from, to),
+      no_split(),
+    )
+  } by {
+    moving_keeps_linked(before.branches[b], @branches[b], @spans, b, leaf, from, to)
+  }
+
+  @spans = proof_only(@spans.moved(from, to))
 }
 
-// Adds the later half of a leaf, and splits each branch that this fills. Few splits go past the
-// first level, so each parent is found from the root.
-pub simd fn LeafIndex.add_leaf(edit self, leaf: Split) {
+// Adds the later half of the leaf `earlier`, and splits each branch that this fills. Few splits go
+// past the first level, so each parent is found from the root.
+pub simd fn LeafIndex.add_leaf(edit self, leaf: Split, earlier: ProofOnly<Size>) {
+  spec spans = (old self).leaf_spans()
+  proved require @is_valid() and leaf.node == spans.size <= L.max_index()
+  proved require earlier < spans.size and spans[earlier].start <= leaf.fence < spans[earlier].end
+  claim @is_valid()
+  claim @leaf_spans()
+    == spans.with_item_at(earlier, spans[earlier].up_to(leaf.fence))
+      + [spans[earlier].past(leaf.fence)]
+  claim never panics
+
+  @spans = proof_only(@spans.with_split(0, earlier, leaf.fence))
+  spec leaves = @spans.leaves
   var split = leaf
   for level in 0..@height {
-    parent = @node_for(split.fence, level + 1)
-    @branches[parent].add_child(@branches[parent].slot_for(split.fence), split)
+    invariant @awaits(pending(level, split)) and @spans.leaves == leaves and @height == old @height
+
+    parent = @add_to_parent(level, split)
     if @branches[parent].size < branch_width - 1 { return }
     split = @split_branch(parent)
   }
@@ -69,13 +160,44 @@ pub simd fn LeafIndex.add_leaf(edit self, leaf: Split) {
   @add_level(split)
 }
 
-inline fn LeafIndex.node_for(self, time: u64, level: Size) -> Size {
+// Adds the later half of a node at this level to its parent, and returns that.
+inline fn LeafIndex.add_to_parent(edit self, level: Size, split: Split) -> Size {
+  proved require @awaits(pending(level, split)) and level < @height
+  claim @is_linked(no_split()) and @fence_count() == @spans.leaves.size - 1
+  claim @spans == old @spans and @height == old @height
+  claim result < @branches.size and @spans.levels[result] == level + 1
+  claim every b in 0..@branches.size { b == result or @branches[b].size < branch_width - 1 }
+  claim never panics
+
+  parent = @node_for(split.fence, level + 1, proof_only(pending(level, split)))
+  @branches[parent].add_child(@branches[parent].slot_for(split.fence), split)
+  parent
+}
+
+inline fn LeafIndex.node_for(self, time: u64, level: Size, split: ProofOnly<Pending>) -> Size {
+  proved require @is_linked(split) and split.level < level <= @height
+  claim @spans.leads_to(time, level, result)
+  claim never panics
+
   var node = @root
-  for _ in level..@height { node = @branches[node].child_for(time) }
+  for depth in 0..@height - level {
+    invariant @spans.leads_to(time, @height - depth, node)
+
+    node = @branches[node].child_for(time)
+  }
+
   node
 }
 
 fn LeafIndex.split_branch(edit self, at: Size) -> Split {
+  proved require @is_linked(no_split())
+    and @fence_count() == @spans.leaves.size - 1 <= L.max_index()
+  proved require at < @branches.size and @branches[at].size == branch_width - 1
+  proved require every b in 0..@branches.size { b == at or @branches[b].size < branch_width - 1 }
+  claim @awaits(pending((old @spans).levels[at], result))
+  claim @spans.leaves == (old @spans).leaves and @height == old @height
+  claim never panics
+
   half = branch_width / 2
   edit branch = @branches[at]
   var later = Branch<L> { size: u32(half - 1) }
@@ -86,32 +208,62 @@ fn LeafIndex.split_branch(edit self, at: Size) -> Split {
   branch.size = u32(half)
 
   @branches.push(later)
+  @spans = proof_only(@spans.with_split(@spans.levels[at], at, fence))
   Split { fence, node: @branches.size - 1 }
 }
 
 // Puts a new root above the two halves of the old one.
 fn LeafIndex.add_level(edit self, split: Split) {
+  proved require @awaits(pending(@height, split))
+  claim @is_valid() and @spans.leaves == (old @spans).leaves
+  claim never panics
+
   var root = Branch<L> {}
   root.children[0] = L.pack_index(@root)
   root.add_child(0, split)
   @root = @branches.size
   @branches.push(root)
   @height += 1
+  @spans = proof_only(
+    Spans { ..@spans, branches: @spans.branches + [all_times()], levels: @spans.levels + [@height] }
+  )
 }
 
 // Counts the fences before `time`. It doesn't stop early, since that would be hard to predict.
 inline fn Branch.slot_for(self, time: u64) -> Size {
+  proved require every j in 0..branch_width {
+    every i in 0..j { @fences[i] <= @fences[j] }
+  }
+
+  claim result <= branch_width
+    and every i in 0..branch_width { (@fences[i] < time) == (i < result) }
+  claim never panics
+
   var count = 0
-  for slot in 0..branch_width { count += Int(@fences[slot] < time) }
+  for slot in 0..branch_width {
+    invariant 0 <= count <= slot and every i in 0..slot { (@fences[i] < time) == (i < count) }
+
+    count += Int(@fences[slot] < time)
+  }
+
   count
 }
 
 inline fn Branch.child(self, slot: Size) -> Size { L.unpack_index(@children[slot]) }
 
-inline fn Branch.child_for(self, time: u64) -> Size { @child(@slot_for(time)) }
+inline fn Branch.child_for(self, time: u64) -> Size {
+  proved require every j in 0..branch_width {
+    every i in 0..j { @fences[i] <= @fences[j] }
+  }
+
+  @child(@slot_for(time))
+}
 
 // Adds the later half of the child at `slot`.
 fn Branch.add_child(edit self, slot: Size, split: Split) {
+  proved require slot < @size < branch_width - 1 and split.node <= L.max_index()
+  claim never panics
+
   insert_at(edit @fences, @size - 1, slot, split.fence)
   insert_at(edit @children, @size, slot + 1, L.pack_index(split.node))
   @size += 1

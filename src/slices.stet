@@ -2,6 +2,16 @@
 
 // Inserts an item among the first `used` of `items`.
 pub inline fn insert_at<T: Plain>(edit items: [T], used: Size, at: Size, item: T) {
+  proved require at <= used < items.size
+  claim every i in 0..items.size {
+    identical(
+      items[i],
+      if i == at { item } else if at < i <= used { (old items)[i - 1] } else { (old items)[i] },
+    )
+  }
+
+  claim never panics
+
   items.copy_items(at, at + 1, used - at)
   items[at] = item
 }

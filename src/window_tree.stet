@@ -71,7 +71,10 @@ pub inline fn WindowTree.shrink(edit self, place: Place, part: Timer) -> Size {
   end = @layout.unpack(leaf.windows[place.slot]).latest()
   leaf.windows[place.slot] = @layout.pack(part)
   group = L.unpack_index(leaf.groups[place.slot])
-  if (place.slot == leaf.size - 1) & (part.latest() < end) { @index.move_fence(end, part.latest()) }
+  if (place.slot == leaf.size - 1) & (part.latest() < end) {
+    @index.move_fence(end, part.latest(), proof_only(place.leaf))
+  }
+
   group
 }
 
@@ -115,7 +118,7 @@ fn WindowTree.split_leaf(edit self, at: Size) {
 
   split = Split { fence: @layout.unpack(leaf.windows[half - 1]).latest(), node: @leaves.size }
   @leaves.push(later)
-  @index.add_leaf(split)
+  @index.add_leaf(split, proof_only(at))
 }
 
 // Counts the windows that end before `time`. It doesn't stop early, since that would be hard to

@@ -1,0 +1,180 @@
+// What makes an index valid. Each node is given the span of times that lead to it, so that the
+// rules only have to relate a branch to its own children.
+part of leaf_index
+
+// The span of each leaf, and the span and level of each branch.
+spec data Spans { leaves: List<Span>, branches: List<Span>, levels: List<Int> }
+
+spec fn Spans.get(self, level: Int, node: Int) -> Span? {
+  if level == 0 { return @leaves.get(node) }
+  if @levels.get(node) == level { @branches.get(node) } else { none }
+}
+
+spec fn Spans.leads_to(self, time: Int, level: Int, node: Int) -> Bool {
+  @get(level, node) is some(span) and span.has(time)
+}
+
+// Spans at one level don't overlap, and no branch has just a part of a leaf.
+spec fn Spans.are_nested(self) -> Bool {
+  @levels.size == @branches.size
+    and are_apart(@leaves)
+    and (every b in 0..@branches.size { @branches[b].start <= @branches[b].end })
+    and (every a in 0..@branches.size {
+      every b in 0..@branches.size {
+        a == b or @levels[a] != @levels[b] or not @branches[a].overlaps(@branches[b])
+      }
+    })
+    and (every b in 0..@branches.size {
+      every leaf in 0..@leaves.size {
+        if @branches[b].overlaps(@leaves[leaf]) { @branches[b].contains(@leaves[leaf]) }
+      }
+    })
+}
+
+// Cuts a node's span at the fence, and gives the later half to a new node.
+spec fn Spans.with_split(self, level: Int, node: Int, fence: Int) -> Spans {
+  span = @get(level, node) else return self
+  if level == 0 {
+    return Spans {
+      ..self,
+      leaves: @leaves.with_item_at(node, span.up_to(fence)) + [span.past(fence)],
+    }
+  }
+
+  Spans {
+    leaves: @leaves,
+    branches: @branches.with_item_at(node, span.up_to(fence)) + [span.past(fence)],
+    levels: @levels + [level],
+  }
+}
+
+spec fn Spans.moved(self, from: Int, to: Int) -> Spans {
+  Spans {
+    leaves: @leaves.map(span => span.moved(from, to)),
+    branches: @branches.map(span => span.moved(from, to)),
+    levels: @levels,
+  }
+}
+
+// A split whose later half hasn't been added to its parent yet.
+spec data Pending { level: Int, fence: Int, node: Int }
+
+spec fn pending(level: Int, split: Split) -> Pending {
+  Pending { level, fence: split.fence, node: split.node }
+}
+
+spec fn no_split() -> Pending { Pending { level: -1, fence: 0, node: 0 } }
+
+// The node has the span that its parent gives it, or shares that with the later half of a split.
+spec fn Spans.is_link(self, level: Int, node: Int, span: Span, split: Pending) -> Bool {
+  if level == split.level and span.has(split.fence) {
+    split.fence < span.end
+      and @get(level, node) == span.up_to(split.fence)
+      and @get(level, split.node) == span.past(split.fence)
+  } else {
+    @get(level, node) == span
+  }
+}
+
+// The fences cut the span into a part for each child, and padding follows them.
+spec fn Branch.divides(self, span: Span) -> Bool {
+  2 <= @size < branch_width
+    and (every i in 0..@size - 1 { span.start <= @fences[i] < span.end })
+    and (every j in 0..@size - 1 {
+      every i in 0..j { @fences[i] < @fences[j] }
+    })
+    and (every i in @size - 1..branch_width { @fences[i] == last_time })
+}
+
+// The times that lead to the child at `slot`.
+spec fn Branch.part(self, span: Span, slot: Int) -> Span {
+  require 0 <= slot < branch_width
+
+  Span {
+    start: if slot == 0 { span.start } else { @fences[slot - 1] + 1 },
+    end: if slot == @size - 1 { span.end } else { @fences[slot] },
+  }
+}
+
+spec fn Branch.is_linked(self, spans: Spans, level: Int, span: Span, split: Pending) -> Bool {
+  @divides(span) and every slot in 0..@size {
+    spans.is_link(level - 1, L.unpack_index(@children[slot]), @part(span, slot), split)
+  }
+}
+
+// Every time leads from the root to one node at each level, as far down as the split.
+spec fn LeafIndex.is_linked(self, split: Pending) -> Bool {
+  @spans.are_nested()
+    and @spans.branches.size == @branches.size
+    and @height <= @branches.size
+    and @spans.is_link(@height, @root, all_times(), split)
+    and (every b in 0..@branches.size {
+      1 <= @spans.levels[b] <= @height
+        and @branches[b].is_linked(@spans, @spans.levels[b], @spans.branches[b], split)
+    })
+}
+
+// Each branch has a fence, so this count shows that there are fewer branches than leaves.
+spec fn LeafIndex.fence_count(self) -> Int { @branches.sum(branch => branch.size - 1) }
+
+spec fn LeafIndex.has_room(self) -> Bool {
+  every b in 0..@branches.size { @branches[b].size < branch_width - 1 }
+}
+
+// No branch is full, and there's a fence between each two leaves but for the halves of the split.
+spec fn LeafIndex.awaits(self, split: Pending) -> Bool {
+  @is_linked(split)
+    and @has_room()
+    and 0 <= split.level <= @height
+    and @fence_count() == @spans.leaves.size - 2
+    and @spans.leaves.size - 1 <= L.max_index()
+    and split.node <= L.max_index()
+}
+
+// It's the branch that it was before, but with any fence at `from` moved to `to`.
+spec fn Branch.is_moved(self, before: Branch<L>, from: u64, to: u64) -> Bool {
+  @size == before.size and identical(@children, before.children) and every i in 0..branch_width {
+    @fences[i] == if i < @size - 1 and before.fences[i] == from { to } else { before.fences[i] }
+  }
+}
+
+proof fn moving_keeps_nested(spans: Spans, leaf: Int, from: Int, to: Int) {
+  require spans.are_nested(), can_move(spans.leaves, leaf, from, to)
+  claim spans.moved(from, to).are_nested()
+}
+
+proof fn moving_keeps_linked<L: Layout>(
+  before: Branch<L>,
+  after: Branch<L>,
+  spans: Spans,
+  at: Int,
+  leaf: Int,
+  from: u64,
+  to: u64,
+) {
+  require spans.are_nested(), can_move(spans.leaves, leaf, from, to), 0 <= at < spans.branches.size
+  require before.is_linked(spans, spans.levels[at], spans.branches[at], no_split())
+  require after.is_moved(before, from, to)
+  claim after.is_linked(
+    spans.moved(from, to),
+    spans.levels[at],
+    spans.branches[at].moved(from, to),
+    no_split(),
+  )
+
+  // No other fence is passed on the way, since each is the end of a child's span.
+  prove every i in 0..before.size - 1 { not (to <= before.fences[i] < from) } by {
+    prove spans.is_link(
+      spans.levels[at] - 1,
+      L.unpack_index(before.children[i]),
+      before.part(spans.branches[at], i),
+      no_split(),
+    )
+  }
+
+  prove after.divides(spans.branches[at].moved(from, to))
+  prove every slot in 0..after.size {
+    after.part(spans.branches[at].moved(from, to), slot)
+      == before.part(spans.branches[at], slot).moved(from, to)
+  }
+}

@@ -1,0 +1,28 @@
+// A range of times, for claims to speak of. It includes both of its ends.
+
+pub spec data Span { start: Int, end: Int }
+
+pub spec fn Span.has(self, time: Int) -> Bool { @start <= time <= @end }
+
+pub spec fn Span.contains(self, other: Span) -> Bool { @start <= other.start and other.end <= @end }
+
+pub spec fn Span.overlaps(self, other: Span) -> Bool { @start <= other.end and other.start <= @end }
+
+// The two halves of a span that's cut just after `fence`.
+pub spec fn Span.up_to(self, fence: Int) -> Span { Span { start: @start, end: fence } }
+pub spec fn Span.past(self, fence: Int) -> Span { Span { start: fence + 1, end: @end } }
+
+// The span once the cut just after `from` has moved to just after `to`.
+pub spec fn Span.moved(self, from: Int, to: Int) -> Span {
+  Span {
+    start: if @start == from + 1 { to + 1 } else { @start },
+    end: if @end == from { to } else { @end },
+  }
+}
+
+// No span is empty, and no two overlap.
+pub spec fn are_apart(spans: [Span]) -> Bool {
+  every a in 0..spans.size {
+    every b in 0..spans.size { spans[a].overlaps(spans[b]) == (a == b) }
+  }
+}
