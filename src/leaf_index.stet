@@ -41,9 +41,9 @@ pub spec fn LeafIndex.is_valid(self) -> Bool {
   @is_linked(no_split()) and @has_room() and @fence_count() == @spans.leaves.size - 1
 }
 
-// The leaf ends at `from`, and wouldn't be empty if it ended at `to`.
+// Both times belong to the leaf, so a fence at `from` can move back to `to` and pass no other.
 pub spec fn can_move(spans: [Span], leaf: Int, from: Int, to: Int) -> Bool {
-  0 <= leaf < spans.size and spans[leaf].start <= to < from and spans[leaf].end == from
+  0 <= leaf < spans.size and spans[leaf].start <= to < from <= spans[leaf].end
 }
 
 // The later half of a node, which has to be added to its parent, and the fence before it.
@@ -93,7 +93,7 @@ pub inline fn LeafIndex.find_leaves(self, layout: L, timers: [L.Packed], edit fo
   }
 }
 
-// Ends `leaf` earlier, and gives the times in between to the next.
+// If `leaf` ends at `from`, ends it at `to`, and gives the times in between to the next leaf.
 pub inline fn LeafIndex.move_fence(edit self, from: u64, to: u64, leaf: ProofOnly<Size>) {
   proved require @is_valid() and can_move(@leaf_spans(), leaf, from, to)
   claim @is_valid() and @leaf_spans() == (old self).leaf_spans().map(span => span.moved(from, to))
