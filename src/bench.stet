@@ -53,6 +53,8 @@ fn count_wakeups<L: Layout>(layout: L, chosen: [Load], shape: Shape) -> List<wak
 
 // Returns the tree's wakeups with the timings, which saves building it once more to count them.
 fn time_both<L: Layout>(layout: L, timers: [L.Packed], time_per_case: Duration) -> (Timings, Size) {
+  proved require timers.size <= L.max_index
+
   var tree_wakeups: Size = 0
   timings = time_in_turns(
     timers,

@@ -1,6 +1,9 @@
 // Merges timers whose windows overlap into groups, each of which fires at one time.
+part proofs/coalescing
+
 import cpu/simd512
-import ./layout { Layout, holds }
+import ./layout { Layout, holds, unpacked }
+import ./span { Span }
 import ./timer { Timer, is_in_window }
 import ./window_tree { WindowTree, first_leaf }
 
@@ -9,11 +12,72 @@ import ./window_tree { WindowTree, first_leaf }
 const batch_size = 64
 const lead = 8
 
-// Adds a timer to the earliest group whose window overlaps its own, and shrinks that window to the
-// overlap. If there's none, it starts a group. Returns the group.
+// The policy, with no tree. A timer joins the earliest group whose window overlaps its own, or else
+// starts a group. Groups are positions in `windows`.
+spec fn group_for(windows: [Span], timer: Timer) -> Int {
+  opaque
+
+  claim 0 <= result <= windows.size
+  claim result == windows.size or windows[result].overlaps(timer.window())
+  claim every other in 0..windows.size {
+    if windows[other].overlaps(timer.window()) {
+      result < windows.size and windows[result].start <= windows[other].start
+    }
+  }
+
+  var earliest = windows.size
+  for group, window in windows {
+    invariant 0 <= earliest <= windows.size
+      and (earliest == windows.size or windows[earliest].overlaps(timer.window()))
+    invariant every other in 0..group {
+      if windows[other].overlaps(timer.window()) {
+        earliest < windows.size and windows[earliest].start <= windows[other].start
+      }
+    }
+
+    is_earlier = earliest == windows.size or window.start < windows[earliest].start
+    if is_earlier and window.overlaps(timer.window()) { earliest = group }
+  }
+
+  earliest
+}
+
+// Its group's window shrinks to the overlap.
+spec fn joined(windows: [Span], timer: Timer) -> [Span] {
+  group = group_for(windows, timer)
+  if group == windows.size { return windows + [timer.window()] }
+  windows.with_item_at(group, windows[group].overlap(timer.window()))
+}
+
+// The groups' windows, once the first `count` timers have joined.
+spec fn windows_after(timers: [Timer], count: Int) -> [Span] {
+  require 0 <= count <= timers.size
+
+  if count == 0 { [] } else { joined(windows_after(timers, count - 1), timers[count - 1]) }
+}
+
+spec fn group_of(timers: [Timer], at: Int) -> Int {
+  require 0 <= at < timers.size
+
+  group_for(windows_after(timers, at), timers[at])
+}
+
+// Each timer fires at the end of its group's window, once all of them have joined.
+pub spec fn follows_policy(timers: [Timer], fire_times: [u64]) -> Bool {
+  fire_times.size == timers.size and every i in 0..timers.size {
+    windows_after(timers, timers.size).get(group_of(timers, i)) is some(window)
+      and fire_times[i] == window.end
+  }
+}
+
+// Returns the timer's group.
 inline fn join_group<L: Layout>(edit tree: WindowTree<L>, timer: Timer, leaf_guess: Size) -> Size {
-  proved require holds(tree.layout, timer)
-  claim tree.layout == old tree.layout
+  proved require tree.is_valid() and tree.is_guess_for(leaf_guess, timer.deadline)
+  proved require holds(tree.layout, timer) and tree.windows.size < L.max_index
+  claim tree.is_valid() and tree.keeps_guesses(old tree)
+  claim result == group_for(old tree.windows, timer)
+    and tree.windows == joined(old tree.windows, timer)
+  claim never panics
 
   place = tree.first_reaching(timer.deadline, leaf_guess)
   if tree.window_at(place) is some(window) and window.deadline <= timer.latest() {
@@ -27,17 +91,19 @@ inline fn join_group<L: Layout>(edit tree: WindowTree<L>, timer: Timer, leaf_gue
 // The groups' windows never overlap, so each group is one wakeup.
 pub data Schedule { fire_times: List<u64>, wakeups: Size }
 
-// Takes the timers in the order given. Each one's fire time is the end of its group's window, once
-// all of them have joined.
+// Takes the timers in the order given.
 pub simd fn schedule<L: Layout>(layout: L, timers: [L.Packed]) -> Schedule {
+  require timers.size <= L.max_index
   claim result.fire_times.size == timers.size
-  tested claim every i in 0..timers.size {
-    is_in_window(layout.unpack(timers[i]), result.fire_times[i])
-  }
+  claim every i in 0..timers.size { is_in_window(layout.unpack(timers[i]), result.fire_times[i]) }
 
+  claim follows_policy(unpacked(layout, timers), result.fire_times)
   tested claim result.wakeups == Set.of(result.fire_times).size
+  claim never panics
+  claim terminates
 
   simd512.enable()
+  spec all = unpacked(layout, timers)
   var tree = WindowTree.new(layout)
 
   // Each item is the timer's group at first, and its fire time in the end.
@@ -47,12 +113,22 @@ pub simd fn schedule<L: Layout>(layout: L, timers: [L.Packed]) -> Schedule {
   // The leaves for the timers from `start` on.
   var guesses: [Size; batch_size + lead] = [first_leaf; batch_size + lead]
   for start in 0..timers.size by batch_size {
+    invariant tree.is_valid() and tree.layout == layout and times.size == start
+    invariant have_joined(all, times, tree.windows)
+    invariant are_guesses(tree, all, start, guesses[..lead])
+
     rest = timers[start..]
     ahead = rest[min(lead, rest.size)..].first_items(batch_size)
     tree.find_leaves(ahead, edit guesses[lead..lead + ahead.size])
     for i, timer in rest.first_items(batch_size) {
+      invariant tree.is_valid() and tree.layout == layout and times.size == start + i
+      invariant have_joined(all, times, tree.windows)
+      invariant are_guesses(tree, all, start, guesses)
+
+      spec (groups, windows) = (times, tree.windows)
       tree.prefetch(guesses[i + lead])
       times.push(u64(join_group(edit tree, layout.unpack(timer), guesses[i])))
+      proof one_more_joins(all, groups, windows, times[start + i])
     }
 
     guesses.copy_items(batch_size, 0, lead)

@@ -26,13 +26,20 @@ pub trait Layout: Plain {
   sort_by_deadline(edit timers: [Self.Packed]) uses nothing
 
   // These store a number up to `max_index`, and read it back.
-  spec max_index() -> Int
+  const max_index: Size
   pack_index(position: Size) -> Self.Index uses nothing
   unpack_index(index: Self.Index) -> Size uses nothing
 }
 
 pub spec fn holds<L: Layout>(layout: L, timer: Timer) -> Bool {
   timer.deadline <= layout.max_deadline() and timer.slack <= layout.max_slack()
+}
+
+pub spec fn unpacked<L: Layout>(layout: L, timers: [L.Packed]) -> [Timer] {
+  claim result.size == timers.size
+  claim every i in 0..timers.size { result[i] == layout.unpack(timers[i]) }
+
+  timers.map(timer => layout.unpack(timer))
 }
 
 // Holds any timers.
@@ -45,7 +52,7 @@ pub Wide is Layout {
   inline fn unpack(self, packed: Timer) -> Timer { packed }
   inline fn padding() -> Timer { Timer { deadline: u64.max_value(), slack: 0 } }
   fn sort_by_deadline(edit timers: [Timer]) { timers.sort_by(timer => timer.deadline) }
-  spec fn max_index() -> Int { Size.max_items() }
+  max_index = Size.max_items()
   inline fn pack_index(position: Size) -> Size { position }
   inline fn unpack_index(index: Size) -> Size { index }
 }
@@ -58,11 +65,13 @@ pub type Narrow { slack_bits: SlackBits }
 // Returns none unless it can hold this many timers, with deadlines and slacks up to these.
 pub fn Narrow.fitting(timers: Size, max_deadline: u64, max_slack: u64) -> Narrow? {
   claim if result is some(narrow) {
-    max_deadline <= narrow.max_deadline() and max_slack <= narrow.max_slack()
+    timers <= Narrow.max_index
+      and max_deadline <= narrow.max_deadline()
+      and max_slack <= narrow.max_slack()
   }
 
   slack_bits = try SlackBits.of(max_slack.bit_width())
-  if timers > u32.max_value() or max_deadline.bit_width() + slack_bits > 64 { return none }
+  if timers > Narrow.max_index or max_deadline.bit_width() + slack_bits > 64 { return none }
   Narrow { slack_bits }
 }
 
@@ -81,7 +90,7 @@ pub Narrow is Layout {
 
   inline fn padding() -> u64 { u64.max_value() }
   fn sort_by_deadline(edit timers: [u64]) { numbers.sort_u64s(edit timers) }
-  spec fn max_index() -> Int { u32.max_value() }
+  max_index = Int(u32.max_value())
   inline fn pack_index(position: Size) -> u32 { u32(position) }
   inline fn unpack_index(index: u32) -> Size { index }
 }

@@ -138,7 +138,7 @@ pub inline fn LeafIndex.move_fence(edit self, from: u64, to: u64, leaf: ProofOnl
 // past the first level, so each parent is found from the root.
 pub simd fn LeafIndex.add_leaf(edit self, leaf: Split, earlier: ProofOnly<Size>) {
   spec spans = (old self).leaf_spans()
-  proved require @is_valid() and leaf.node == spans.size <= L.max_index()
+  proved require @is_valid() and leaf.node == spans.size <= L.max_index
   proved require earlier < spans.size and spans[earlier].start <= leaf.fence < spans[earlier].end
   claim @is_valid()
   claim @leaf_spans()
@@ -190,8 +190,7 @@ inline fn LeafIndex.node_for(self, time: u64, level: Size, split: ProofOnly<Pend
 }
 
 fn LeafIndex.split_branch(edit self, at: Size) -> Split {
-  proved require @is_linked(no_split())
-    and @fence_count() == @spans.leaves.size - 1 <= L.max_index()
+  proved require @is_linked(no_split()) and @fence_count() == @spans.leaves.size - 1 <= L.max_index
   proved require at < @branches.size and @branches[at].size == branch_width - 1
   proved require every b in 0..@branches.size { b == at or @branches[b].size < branch_width - 1 }
   claim @awaits(pending((old @spans).levels[at], result))
@@ -261,7 +260,7 @@ inline fn Branch.child_for(self, time: u64) -> Size {
 
 // Adds the later half of the child at `slot`.
 fn Branch.add_child(edit self, slot: Size, split: Split) {
-  proved require slot < @size < branch_width - 1 and split.node <= L.max_index()
+  proved require slot < @size < branch_width - 1 and split.node <= L.max_index
   claim never panics
 
   insert_at(edit @fences, @size - 1, slot, split.fence)

@@ -27,7 +27,7 @@ pub data Shape { timers: TimerCount, span: Int, min_slack: Int, max_slack: Int, 
 
 // The layout can hold every timer that a load of this shape may have.
 pub spec fn Shape.fits<L: Layout>(self, layout: L) -> Bool {
-  @span - 1 <= layout.max_deadline() and @max_slack <= layout.max_slack()
+  @timers <= L.max_index and @span - 1 <= layout.max_deadline() and @max_slack <= layout.max_slack()
 }
 
 pub fn Shape.narrow_layout(self) -> Narrow? {

@@ -8,6 +8,10 @@ pub spec fn Span.contains(self, other: Span) -> Bool { @start <= other.start and
 
 pub spec fn Span.overlaps(self, other: Span) -> Bool { @start <= other.end and other.start <= @end }
 
+pub spec fn Span.overlap(self, other: Span) -> Span {
+  Span { start: max(@start, other.start), end: min(@end, other.end) }
+}
+
 // The two halves of a span that's cut just after `fence`.
 pub spec fn Span.up_to(self, fence: Int) -> Span { Span { start: @start, end: fence } }
 pub spec fn Span.past(self, fence: Int) -> Span { Span { start: fence + 1, end: @end } }

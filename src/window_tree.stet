@@ -160,7 +160,7 @@ pub inline fn WindowTree.shrink(edit self, place: Place, part: Timer) -> Size {
 // Adds a window that overlaps no other, at the place that `first_reaching` gave for its start.
 // Returns its group. Only the last leaf can get a new last window, so no fence changes.
 pub inline fn WindowTree.insert(edit self, place: Place, window: Timer) -> Size {
-  proved require @is_valid() and holds(@layout, window) and @windows.size < L.max_index()
+  proved require @is_valid() and holds(@layout, window) and @windows.size < L.max_index
   proved require @is_place_for(place, window.deadline)
   proved require every group in 0..@windows.size { not @windows[group].overlaps(window.window()) }
   claim @is_valid() and @keeps_guesses(old self)
@@ -236,7 +236,7 @@ fn WindowTree.split_leaf(edit self, at: Size) {
 }
 
 inline fn Leaf.insert(edit self, layout: L, at: Size, window: Timer, group: Size) {
-  proved require at <= @size < leaf_width - 1 and holds(layout, window) and group <= L.max_index()
+  proved require at <= @size < leaf_width - 1 and holds(layout, window) and group <= L.max_index
   claim @size == old @size + 1
   claim @window(layout, at) == window.window() and @group(at) == group
   claim every slot in 0..leaf_width {

@@ -127,8 +127,8 @@ spec fn LeafIndex.awaits(self, split: Pending) -> Bool {
     and @has_room()
     and 0 <= split.level <= @height
     and @fence_count() == @spans.leaves.size - 2
-    and @spans.leaves.size - 1 <= L.max_index()
-    and split.node <= L.max_index()
+    and @spans.leaves.size - 1 <= L.max_index
+    and split.node <= L.max_index
 }
 
 // It's the branch that it was before, but with any fence at `from` moved to `to`.

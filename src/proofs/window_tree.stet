@@ -50,7 +50,7 @@ spec fn WindowTree.is_in_order(self) -> Bool {
 // The leaves agree with `windows` and `places`, which only proofs see.
 spec fn WindowTree.has_each_group_once(self) -> Bool {
   @windows.size == @group_count
-    and @places.size == @group_count <= L.max_index()
+    and @places.size == @group_count <= L.max_index
     and (every group in 0..@group_count {
       place = @places[group]
       0 <= place.leaf < @leaves.size

@@ -1,0 +1,37 @@
+// What `schedule` has done at each point in its loop.
+part of coalescing
+
+// The first of the timers have joined these groups, as the policy says. Each group has a member,
+// and its window is inside each member's.
+spec fn have_joined(timers: [Timer], groups: [u64], windows: [Span]) -> Bool {
+  opaque
+
+  windows.size <= groups.size <= timers.size
+    and windows == windows_after(timers, groups.size)
+    and (every i in 0..groups.size {
+      groups[i] == group_of(timers, i)
+        and groups[i] < windows.size
+        and timers[i].window().contains(windows[Int(groups[i])])
+    })
+    and every group in 0..windows.size {
+      any i in 0..groups.size { groups[i] == group }
+    }
+}
+
+proof fn one_more_joins(timers: [Timer], groups: [u64], windows: [Span], group: u64) {
+  require have_joined(timers, groups, windows), groups.size < timers.size
+  require group == group_for(windows, timers[groups.size])
+  claim have_joined(timers, groups + [group], joined(windows, timers[groups.size]))
+}
+
+// There's a good guess for each timer from `start` on, as far as the guesses go.
+spec fn are_guesses<L: Layout>(
+  tree: WindowTree<L>,
+  timers: [Timer],
+  start: Size,
+  guesses: [Size],
+) -> Bool {
+  every i in 0..guesses.size {
+    if start + i < timers.size { tree.is_guess_for(guesses[i], timers[start + i].deadline) }
+  }
+}
