@@ -1,6 +1,6 @@
 // Divides many numbers by the same one, with multiplications, which are several times as fast.
 
-pub type Divisor { value: u64, reciprocal: u64 }
+pub type Divisor { pub readonly value: u64, reciprocal: u64 }
   claim @value > 0 and @reciprocal == u64.max_value() / @value
 
 pub fn Divisor.new(value: u64) -> Divisor {

@@ -24,6 +24,7 @@ pub trait Layout: Plain {
   padding() -> Self.Packed uses nothing
 
   sort_by_deadline(edit timers: [Self.Packed]) uses nothing
+    claim is_permutation(timers, old timers)
 
   // These store a number up to `max_index`, and read it back.
   const max_index: Size

@@ -4,7 +4,7 @@
 // drawn evenly from the span, and then squeezed toward its period's center.
 import random
 import ./divisor { Divisor }
-import ./layout { Layout, Narrow }
+import ./layout { Layout, Narrow, unpacked }
 import ./timer { Timer }
 
 const periods = 100
@@ -25,6 +25,10 @@ pub type TimerCount = Int where 1 <= it <= 1 << 48  // No list can be longer.
 pub data Shape { timers: TimerCount, span: Int, min_slack: Int, max_slack: Int, seed: u64 }
   where span > 0, 0 <= min_slack <= max_slack
 
+pub spec fn Shape.allows(self, timer: Timer) -> Bool {
+  timer.deadline < @span and @min_slack <= timer.slack <= @max_slack
+}
+
 // The layout can hold every timer that a load of this shape may have.
 pub spec fn Shape.fits<L: Layout>(self, layout: L) -> Bool {
   @timers <= L.max_index and @span - 1 <= layout.max_deadline() and @max_slack <= layout.max_slack()
@@ -38,10 +42,12 @@ pub fn Shape.narrow_layout(self) -> Narrow? {
 
 const squeezes: List<Divisor> = Load.all.map(load => Divisor.new(u64(load.squeeze)))
 
-type Bursts { period: Divisor, centers: List<Int> }
+type Bursts { span: Int, period: Divisor, centers: List<Int> }
+  claim @centers.size * @period.value >= @span
+  claim every center in @centers { 0 <= center < @span }
 
 fn Bursts.draw(edit rng: random.Rng, shape: Shape) -> Bursts {
-  claim every center in result.centers { 0 <= center < shape.span }
+  claim result.span == shape.span
 
   period = shape.span.ceil_div(periods)
   centers = List.filled_by(shape.span.ceil_div(period), index => {
@@ -49,45 +55,97 @@ fn Bursts.draw(edit rng: random.Rng, shape: Shape) -> Bursts {
     start + rng.below(min(period, shape.span - start))
   })
 
-  Bursts { period: Divisor.new(u64(period)), centers }
+  Bursts { span: shape.span, period: Divisor.new(u64(period)), centers }
+}
+
+spec fn Bursts.squeezed(self, timer: Timer, load: Load) -> Timer {
+  opaque
+
+  claim result.slack == timer.slack
+  claim if timer.deadline < @span { result.deadline < @span }
+
+  if timer.deadline >= @span or timer.slack > Int.max_value() { return timer }
+  time = Int(timer.deadline)
+  center = @centers[time / @period.value]
+  Timer { deadline: u64(center + (time - center) / load.squeeze), slack: timer.slack }
 }
 
 // A time stays in its period, and never passes another.
-inline fn Bursts.squeeze(self, time: Int, load: Load) -> u64 {
-  claim result <= time or any center in @centers { result <= center }
+inline fn Bursts.squeeze(self, timer: Timer, load: Load) -> Timer {
+  proved require timer.deadline < @span and timer.slack <= Int.max_value()
+  claim result == @squeezed(timer, load)
 
-  center = @centers[Int(@period.divide(u64(time)))]
-  offset = time - center
-  u64(center + offset.sign() * Int(squeezes[Int(load)].divide(u64(offset.abs()))))
+  center = @centers[Int(@period.divide(timer.deadline))]
+  offset = Int(timer.deadline) - center
+  distance = Int(squeezes[Int(load)].divide(u64(offset.abs())))
+  Timer { deadline: u64(center + offset.sign() * distance), slack: timer.slack }
+}
+
+// All that a seed decides. Each load is the uniform one, squeezed.
+pub type Loads<L: Layout> { layout: L, bursts: Bursts, uniform: List<L.Packed> }
+  claim every timer in @uniform {
+    @layout.unpack(timer).deadline < @bursts.span and @layout.unpack(timer).slack <= Int.max_value()
+  }
+
+pub spec fn Loads.timers(self, load: Load) -> [Timer] {
+  unpacked(@layout, @uniform).map(timer => @bursts.squeezed(timer, load))
 }
 
 // The timers come in no order, as they would from callers with different timeouts.
-pub fn generate<L: Layout>(layout: L, load: Load, shape: Shape) -> List<L.Packed> {
+pub fn draw<L: Layout>(layout: L, shape: Shape) -> Loads<L> {
   proved require shape.fits(layout)
+  claim result.layout == layout and result.bursts.span == shape.span
+  claim result.uniform.size == shape.timers
+  claim every timer in result.uniform { shape.allows(layout.unpack(timer)) }
 
   var rng = random.new(shape.seed)
   bursts = Bursts.draw(edit rng, shape)
-  List.filled_by(shape.timers, _ => {
-    deadline = bursts.squeeze(rng.below(shape.span), load)
+  uniform = List.filled_by(shape.timers, _ => {
+    deadline = u64(rng.below(shape.span))
     layout.pack(Timer { deadline, slack: u64(draw_slack(edit rng, shape)) })
   })
+
+  Loads<L> { layout, bursts, uniform }
 }
 
-// Every load's timers, in order of deadline. Each load is the uniform one squeezed, and squeezing
-// keeps the order, so one sort serves them all.
-pub type LoadsInOrder<L: Layout> { layout: L, bursts: Bursts, uniform: List<L.Packed> }
-
-pub fn in_order<L: Layout>(layout: L, shape: Shape) -> LoadsInOrder<L> {
+// One load's timers, in the order that they were drawn.
+pub fn generate<L: Layout>(layout: L, load: Load, shape: Shape) -> List<L.Packed> {
   proved require shape.fits(layout)
+  claim unpacked(layout, result) == draw(layout, shape).timers(load)
+  claim result.size == shape.timers and every timer in result { shape.allows(layout.unpack(timer)) }
 
-  var rng = random.new(shape.seed), uniform = generate(layout, :uniform, shape)
-  L.sort_by_deadline(edit uniform)
-  LoadsInOrder<L> { layout, bursts: Bursts.draw(edit rng, shape), uniform }
+  Loads { bursts, uniform, .. } = draw(layout, shape)
+  var timers = uniform
+  spec drawn = timers
+  for at, edit timer in timers {
+    invariant timers.size == drawn.size and every i in 0..timers.size {
+      original = layout.unpack(drawn[i])
+      layout.unpack(timers[i]) == if i < at { bursts.squeezed(original, load) } else { original }
+    }
+
+    timer = layout.pack(bursts.squeeze(layout.unpack(timer), load))
+  }
+
+  timers
 }
 
-pub inline fn LoadsInOrder.timer_at(self, load: Load, position: Size) -> Timer {
-  timer = @layout.unpack(@uniform[position])
-  Timer { deadline: @bursts.squeeze(Int(timer.deadline), load), slack: timer.slack }
+// Every load's timers, in order of deadline. Squeezing keeps the order, so one sort serves them
+// all.
+pub fn in_order<L: Layout>(layout: L, shape: Shape) -> Loads<L> {
+  proved require shape.fits(layout)
+  claim every load: Load {
+    is_permutation(result.timers(load), draw(layout, shape).timers(load))
+  }
+
+  var loads = draw(layout, shape)
+  L.sort_by_deadline(edit loads.uniform)
+  loads
+}
+
+pub inline fn Loads.timer_at(self, load: Load, position: Size) -> Timer {
+  claim position < @timers(load).size and result == @timers(load)[position]
+
+  @bursts.squeeze(@layout.unpack(@uniform[position]), load)
 }
 
 fn draw_slack(edit rng: random.Rng, shape: Shape) -> Int {

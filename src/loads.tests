@@ -75,7 +75,12 @@ test "bursts fill their share of each period" {
 
 test "a load in order has the same timers, by deadline" (load: Load, any_shape: Shape) {
   shape = Shape { ..any_shape, timers: any_shape.timers % 300 + 1 }
-  sorted = in_order(Wide {}, shape)
+  expect_in_order(Wide {}, load, shape)
+  if shape.narrow_layout() is some(narrow) { expect_in_order(narrow, load, shape) }
+}
+
+fn expect_in_order<L: Layout>(layout: L, load: Load, shape: Shape) {
+  sorted = in_order(layout, shape)
   timers = List.filled_by(shape.timers, i => sorted.timer_at(load, i))
   expect timers.map(timer => timer.deadline).is_sorted()
   expect timers.sorted_by(timer => (timer.deadline, timer.slack))
