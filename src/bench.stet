@@ -3,7 +3,7 @@ import extra/timing
 import ./budget { Budget }
 import ./coalescing
 import ./layout { Layout, Wide }
-import ./loads { Load, Shape }
+import ./loads { Load, Loads, Shape }
 import ./rounding
 import ./wakeups
 
@@ -46,9 +46,29 @@ fn WakeupCounts.of(counts: wakeups.Counts, tree: Size) -> WakeupCounts {
 
 fn count_wakeups<L: Layout>(layout: L, chosen: [Load], shape: Shape) -> List<wakeups.Counts> {
   proved require shape.fits(layout)
+  claim result.size == chosen.size and every i in 0..chosen.size {
+    result[i].are_for(loads.draw(layout, shape).timers(chosen[i]))
+  }
 
   in_order = loads.in_order(layout, shape)
-  chosen.map(load => wakeups.count(shape.timers, i => in_order.timer_at(load, i)))
+  counts = chosen.map(load => count_load(in_order, load))
+  prove every i in 0..chosen.size {
+    counts[i].are_for(loads.draw(layout, shape).timers(chosen[i]))
+  } by {
+    wakeups.order_is_ignored(
+      counts[i],
+      in_order.timers(chosen[i]),
+      loads.draw(layout, shape).timers(chosen[i]),
+    )
+  }
+
+  counts
+}
+
+fn count_load<L: Layout>(in_order: Loads<L>, load: Load) -> wakeups.Counts {
+  claim result.are_for(in_order.timers(load))
+
+  wakeups.count(in_order.size(), i => in_order.timer_at(load, i), proof_only(in_order.timers(load)))
 }
 
 // Returns the tree's wakeups with the timings, which saves building it once more to count them.

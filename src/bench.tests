@@ -18,7 +18,7 @@ test "each count comes from its own approach" {
   timers = windows.map(((start, end)) => Timer { deadline: start, slack: end - start })
   (_, tree) = time_both(Wide {}, timers, 1ms)
   in_order = timers.sorted_by(timer => timer.deadline)
-  expect WakeupCounts.of(wakeups.count(in_order.size, i => in_order[i]), tree)
+  expect WakeupCounts.of(wakeups.count(in_order.size, i => in_order[i], proof_only(in_order)), tree)
     == WakeupCounts { unmerged: 9, rounding: 7, tree: 5, fewest: 4 }
 }
 

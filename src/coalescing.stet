@@ -3,8 +3,9 @@ part proofs/coalescing
 
 import cpu/simd512
 import ./layout { Layout, holds, unpacked }
-import ./span { Span }
+import ./span { Span, are_apart }
 import ./timer { Timer, is_in_window }
+import ./wakeups { different }
 import ./window_tree { WindowTree, first_leaf }
 
 // A large tree mostly waits for memory. So leaves are looked up for a batch of timers at once, and
@@ -98,7 +99,7 @@ pub simd fn schedule<L: Layout>(layout: L, timers: [L.Packed]) -> Schedule {
   claim every i in 0..timers.size { is_in_window(layout.unpack(timers[i]), result.fire_times[i]) }
 
   claim follows_policy(unpacked(layout, timers), result.fire_times)
-  tested claim result.wakeups == Set.of(result.fire_times).size
+  claim result.wakeups == different(result.fire_times)
   claim never panics
   claim terminates
 
@@ -135,6 +136,8 @@ pub simd fn schedule<L: Layout>(layout: L, timers: [L.Packed]) -> Schedule {
   }
 
   ends = tree.ends()
+  spec groups = times
   for edit time in times { time = ends[Int(time)] }
+  proof one_wakeup_each(all, groups, tree.windows, ends, times)
   Schedule { fire_times: times, wakeups: ends.size }
 }

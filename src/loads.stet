@@ -142,6 +142,9 @@ pub fn in_order<L: Layout>(layout: L, shape: Shape) -> Loads<L> {
   loads
 }
 
+// How many timers each load has.
+pub fn Loads.size(self) -> Size { @uniform.size }
+
 pub inline fn Loads.timer_at(self, load: Load, position: Size) -> Timer {
   claim position < @timers(load).size and result == @timers(load)[position]
 

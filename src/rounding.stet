@@ -4,7 +4,7 @@ import ./layout { Layout }
 import ./timer { Timer, is_in_window }
 
 // No time in the timer's window has more trailing zero bits than this one.
-spec fn is_coarsest(timer: Timer, time: u64) -> Bool {
+pub spec fn is_coarsest(timer: Timer, time: u64) -> Bool {
   every other: u64 {
     if is_in_window(timer, other) { other.trailing_zeros() <= time.trailing_zeros() }
   }

@@ -1,18 +1,32 @@
 // Counts how often the machine has to wake, in one pass over timers in order of deadline.
-import ./rounding
-import ./timer { Timer }
+part proofs/wakeups
+
+import ./rounding { is_coarsest }
+import ./timer { Timer, is_in_window }
 
 // `unmerged` is what the timers would need if each fired at its soft deadline, and `fewest` is the
 // least that any schedule could have, if it knew all the timers in advance.
 pub data Counts { unmerged: Size, rounding: Size, fewest: Size }
 
-// Timers that fire at the same time share a wakeup. `timer_at` gives the timers from 0 up to
-// `size`.
-pub simd fn count(size: Size, timer_at: pure fn(Size) -> Timer) -> Counts {
+// Timers that fire at the same time share a wakeup.
+pub spec fn different(times: [u64]) -> Int { SpecSet.of(times).size() }
+
+pub spec fn deadlines(timers: [Timer]) -> [u64] { timers.map(timer => timer.deadline) }
+pub spec fn expiries(timers: [Timer]) -> [u64] { timers.map(timer => rounding.round(timer)) }
+
+pub spec fn Counts.are_for(self, timers: [Timer]) -> Bool {
+  @unmerged == different(deadlines(timers)) and @rounding == different(expiries(timers))
+}
+
+// `timer_at` gives the timers from 0 up to `size`, so that no list of them has to be built.
+pub simd fn count(
+  size: Size,
+  timer_at: pure fn(Size) -> Timer,
+  timers: ProofOnly<List<Timer>>,
+) -> Counts {
   require size <= Size.max_items()
-  tested claim result.unmerged == Set.of(List.filled_by(size, i => timer_at(i).deadline)).size
-  tested claim result.rounding
-    == Set.of(List.filled_by(size, i => rounding.round(timer_at(i)))).size
+  proved require timers.size == size and every i in 0..size { timer_at(i) == timers[i] }
+  claim result.are_for(timers)
 
   var counts = Counts { unmerged: 0, rounding: 0, fewest: 0 }, last_deadline: u64 = 0
 
@@ -26,12 +40,29 @@ pub simd fn count(size: Size, timer_at: pure fn(Size) -> Timer) -> Counts {
   var next_wakeup: u64 = 0
 
   for i in 0..size {
+    invariant every j in 0..i { timers[j].deadline <= last_deadline }
+    invariant i == 0 or last_deadline == timers[i - 1].deadline
+    invariant counts.unmerged == different(deadlines(timers)[..i])
+    invariant counts.rounding == different(expiries(timers)[..i])
+    invariant are_latest(last_expiry, expiries(timers)[..i])
+
     timer = timer_at(i)
     if timer.deadline < last_deadline { panic("the timers are in order of deadline") }
+    proof one_more_time(deadlines(timers)[..i], timer.deadline)
     counts.unmerged += Int((i == 0) | (timer.deadline > last_deadline))
     last_deadline = timer.deadline
 
     expiry = rounding.round(timer)
+    prove every j in 0..i {
+      if expiries(timers)[j].trailing_zeros() == expiry.trailing_zeros() {
+        expiries(timers)[j] <= expiry
+      }
+    } by {
+      rounding_keeps_order(timers[j], timer, expiries(timers)[j], expiry)
+    }
+
+    prove expiries(timers)[..i].has(expiry) == (expiry == last_expiry[expiry.trailing_zeros()])
+    proof one_more_time(expiries(timers)[..i], expiry)
     counts.rounding += Int(expiry != last_expiry[expiry.trailing_zeros()])
     last_expiry[expiry.trailing_zeros()] = expiry
 

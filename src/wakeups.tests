@@ -4,7 +4,7 @@ import ./loads { Load, Shape }
 
 fn counts_of(timers: [Timer]) -> Counts {
   in_order = timers.sorted_by(timer => timer.deadline)
-  count(in_order.size, i => in_order[i])
+  count(in_order.size, i => in_order[i], proof_only(in_order))
 }
 
 fn fewest(timers: [Timer]) -> Size { counts_of(timers).fewest }
@@ -55,7 +55,7 @@ test "matches the plain counts on the bench's own loads" {
   shape = Shape { timers: 5000, span: 500_000_000, min_slack: 0, max_slack: 1_000_000, seed: 1 }
   load = each(Load.all)
   in_order = loads.in_order(shape.narrow_layout() else panic("it fits"), shape)
-  expect count(shape.timers, i => in_order.timer_at(load, i))
+  expect count(shape.timers, i => in_order.timer_at(load, i), proof_only(in_order.timers(load)))
     == plain_counts(loads.generate(Wide {}, load, shape))
 }
 

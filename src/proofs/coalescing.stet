@@ -35,3 +35,22 @@ spec fn are_guesses<L: Layout>(
     if start + i < timers.size { tree.is_guess_for(guesses[i], timers[start + i].deadline) }
   }
 }
+
+// No two groups end together, and each has a timer that fires then.
+proof fn one_wakeup_each(
+  timers: [Timer],
+  groups: [u64],
+  windows: [Span],
+  ends: [u64],
+  times: [u64],
+) {
+  require have_joined(timers, groups, windows), are_apart(windows)
+  require ends.size == windows.size
+    and every group in 0..ends.size { ends[group] == windows[group].end }
+  require times.size == groups.size
+    and every i in 0..times.size { ends.get(Int(groups[i])) == times[i] }
+  claim different(times) == ends.size
+
+  wakeups.same_times(times, ends)
+  wakeups.none_repeats(ends)
+}
