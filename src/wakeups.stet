@@ -14,8 +14,25 @@ pub spec fn different(times: [u64]) -> Int { SpecSet.of(times).size() }
 pub spec fn deadlines(timers: [Timer]) -> [u64] { timers.map(timer => timer.deadline) }
 pub spec fn expiries(timers: [Timer]) -> [u64] { timers.map(timer => rounding.round(timer)) }
 
+// Waking at these times lets every timer fire inside its window.
+pub spec fn serves(times: [u64], timers: [Timer]) -> Bool {
+  every timer in timers {
+    any time in times { is_in_window(timer, time) }
+  }
+}
+
+// Some schedule has this many wakeups, and none has fewer.
+pub spec fn is_fewest(wakeups: Int, timers: [Timer]) -> Bool {
+  (any times: List<u64> { times.size == wakeups and serves(times, timers) })
+    and every times: List<u64> {
+      if serves(times, timers) { times.size >= wakeups }
+    }
+}
+
 pub spec fn Counts.are_for(self, timers: [Timer]) -> Bool {
-  @unmerged == different(deadlines(timers)) and @rounding == different(expiries(timers))
+  @unmerged == different(deadlines(timers))
+    and @rounding == different(expiries(timers))
+    and is_fewest(@fewest, timers)
 }
 
 // `timer_at` gives the timers from 0 up to `size`, so that no list of them has to be built.
@@ -38,6 +55,7 @@ pub simd fn count(
   // The best schedule waits for the first window to end, fires every timer whose deadline has come,
   // and repeats.
   var next_wakeup: u64 = 0
+  spec var leaders: List<Timer> = []
 
   for i in 0..size {
     invariant every j in 0..i { timers[j].deadline <= last_deadline }
@@ -45,9 +63,15 @@ pub simd fn count(
     invariant counts.unmerged == different(deadlines(timers)[..i])
     invariant counts.rounding == different(expiries(timers)[..i])
     invariant are_latest(last_expiry, expiries(timers)[..i])
+    invariant are_leaders(leaders, timers[..i], last_deadline)
+      and leaders.size == counts.fewest <= i
+    invariant i == 0 or (leaders.last() is some(leader) and leader.latest() == next_wakeup)
 
     timer = timer_at(i)
     if timer.deadline < last_deadline { panic("the timers are in order of deadline") }
+    proof one_more_timer(leaders, timers[..i], last_deadline, timer)
+    spec leaders = leaders_after(leaders, timer)
+
     proof one_more_time(deadlines(timers)[..i], timer.deadline)
     counts.unmerged += Int((i == 0) | (timer.deadline > last_deadline))
     last_deadline = timer.deadline
@@ -71,5 +95,6 @@ pub simd fn count(
     next_wakeup = min(timer.latest(), if needs_another { u64.max_value() } else { next_wakeup })
   }
 
+  proof leaders_are_fewest(leaders, timers, last_deadline)
   counts
 }

@@ -54,4 +54,77 @@ pub proof fn order_is_ignored(counts: Counts, a: [Timer], b: [Timer]) {
 
   same_times(deadlines(a), deadlines(b))
   same_times(expiries(a), expiries(b))
+  prove every times: List<u64> { serves(times, a) == serves(times, b) }
+}
+
+// Some timer's window ends at each of the best schedule's wakeups. Those timers are its leaders.
+spec fn wakeups_of(leaders: [Timer]) -> [u64] { leaders.map(leader => leader.latest()) }
+
+// The leaders' wakeups serve the timers so far, and no two of their windows overlap. Only the last
+// leader's window is still open at `now`, the latest deadline.
+spec fn are_leaders(leaders: [Timer], timers: [Timer], now: u64) -> Bool {
+  (every leader in leaders { timers.has(leader) })
+    and (every timer in timers { timer.deadline <= now })
+    and (every timer in timers {
+      any i in 0..leaders.size { is_in_window(timer, leaders[i].latest()) }
+    })
+    and (every j in 0..leaders.size {
+      every i in 0..j { leaders[i].latest() < leaders[j].deadline }
+    })
+    and every i in 0..leaders.size { (now <= leaders[i].latest()) == (i == leaders.size - 1) }
+}
+
+spec fn leaders_after(leaders: [Timer], timer: Timer) -> [Timer] {
+  last = leaders.last() else return [timer]
+  if timer.deadline > last.latest() { return leaders + [timer] }
+  if timer.latest() < last.latest() {
+    leaders.with_item_at(leaders.size - 1, timer)
+  } else {
+    leaders
+  }
+}
+
+proof fn one_more_timer(leaders: [Timer], timers: [Timer], now: u64, timer: Timer) {
+  require are_leaders(leaders, timers, now), now <= timer.deadline
+  claim are_leaders(leaders_after(leaders, timer), timers + [timer], timer.deadline)
+}
+
+proof fn leaders_are_fewest(leaders: [Timer], timers: [Timer], now: u64) {
+  require are_leaders(leaders, timers, now), leaders.size <= Size.max_items()
+  claim is_fewest(leaders.size, timers)
+
+  prove serves(wakeups_of(leaders), timers)
+
+  is_possible(wakeups_of(leaders), timers)
+  prove every times: List<u64> {
+    if serves(times, timers) { times.size >= leaders.size }
+  } by {
+    one_wakeup_for_each(leaders, times)
+  }
+}
+
+proof fn is_possible(schedule: List<u64>, timers: [Timer]) {
+  require serves(schedule, timers), schedule.size <= Size.max_items()
+  claim any times: List<u64> { times.size == schedule.size and serves(times, timers) }
+}
+
+// Timers whose windows don't overlap can't share a wakeup.
+proof fn one_wakeup_for_each(leaders: [Timer], times: [u64]) {
+  require every j in 0..leaders.size {
+    every i in 0..j { leaders[i].latest() < leaders[j].deadline }
+  }
+
+  require serves(times, leaders)
+  claim times.size >= leaders.size
+
+  pigeonhole(leaders, leader => time_for(leader, times), times)
+}
+
+spec fn time_for(timer: Timer, times: [u64]) -> u64 {
+  claim if (any time in times { is_in_window(timer, time) }) {
+    times.has(result) and is_in_window(timer, result)
+  }
+
+  at = times.find_where(time => is_in_window(timer, time)) else return 0
+  times[at]
 }
