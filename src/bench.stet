@@ -1,10 +1,9 @@
 // Runs both approaches on each load.
 import extra/timing
+import ./approach { Approach }
 import ./budget { Budget }
-import ./coalescing
 import ./layout { Layout, Wide }
 import ./loads { Load, Loads, Shape }
-import ./rounding
 import ./wakeups
 
 // `unmerged` is what the timers would need if each fired at its soft deadline.
@@ -71,43 +70,40 @@ fn count_load<L: Layout>(in_order: Loads<L>, load: Load) -> wakeups.Counts {
   wakeups.count(in_order.size(), i => in_order.timer_at(load, i), proof_only(in_order.timers(load)))
 }
 
-// Returns the tree's wakeups with the timings, which saves building it once more to count them.
+// Returns the tree's wakeups with the timings.
 fn time_both<L: Layout>(layout: L, timers: [L.Packed], time_per_case: Duration) -> (Timings, Size) {
   proved require timers.size <= L.max_index
 
   var tree_wakeups: Size = 0
-  timings = time_in_turns(
-    timers,
-    time_per_case,
-    batch => rounding.fire_times(layout, batch),
-    batch => {
-      schedule = coalescing.schedule(layout, batch)
-      tree_wakeups = schedule.wakeups
-      schedule
-    },
-  )
+  timings = time_in_turns(timers, time_per_case, (approach, batch) => {
+    approach.fire_times(layout, batch, edit tree_wakeups)
+  })
 
   (timings, tree_wakeups)
 }
 
 // The two take turns in each round, so a busy moment on the machine slows both. They also stop
 // together, since one that went on alone would have the caches to itself.
-fn time_in_turns<T, R: Owned + Equal, S: Owned + Equal>(
+fn time_in_turns<T>(
   timers: [T],
   time_per_case: Duration,
-  run_rounding: fn([T]) -> R,
-  run_tree: fn([T]) -> S,
+  fire_times: fn(Approach, [T]) -> List<u64>,
 ) -> Timings {
   inputs = timing.inputs([timers])
-  var for_rounding = Budget.new(time_per_case), for_tree = Budget.new(time_per_case)
+  var budgets = Approach.all.map(_ => Budget.new(time_per_case))
   report = timing.run(timing.Options { time_per_case }, (edit bench) => {
-    if for_rounding.is_spent() or for_tree.is_spent() { return }
-    for_rounding.run_round(() => bench.time("rounding", inputs, run_rounding))
-    for_tree.run_round(() => bench.time("tree", inputs, run_tree))
+    if budgets.any(budget => budget.is_spent()) { return }
+    for approach in Approach.all {
+      budgets[Int(approach)].run_round(() => bench.time(approach.name, inputs, batch => {
+        times = fire_times(approach, batch)
+        if times.size != timers.size { panic("a timed pass covers every timer") }
+        times
+      }))
+    }
   })
 
   Timings {
-    rounding: report.get("rounding") else panic("rounding was timed"),
-    tree: report.get("tree") else panic("the tree was timed"),
+    rounding: report.get(Approach.rounding.name) else panic("rounding was timed"),
+    tree: report.get(Approach.tree.name) else panic("the tree was timed"),
   }
 }

@@ -42,8 +42,11 @@ WorkClock is FineClock {
 // How many rounds are behind each timing, if every pass over the timers takes this long.
 fn rounds_timed(time: Duration, rounding_ns: Int, tree_ns: Int) -> (Size, Size) {
   with FineClock = WorkClock {} {
-    timings =
-      time_in_turns([0], time, _ => FineClock.work(rounding_ns), _ => FineClock.work(tree_ns))
+    timings = time_in_turns([0], time, (approach, _) => {
+      FineClock.work(if approach is :rounding { rounding_ns } else { tree_ns })
+      [0]
+    })
+
     (timings.rounding.samples_ns.size, timings.tree.samples_ns.size)
   }
 }
@@ -62,8 +65,6 @@ test "both stop together even if a round is shorter than a microsecond" {
   (rounding, tree) = rounds_timed(each(1..6) * 1us, 10, each(20, 50, 100, 170))
   expect rounding == tree and tree >= 6
 }
-
-type Approach = rounding | tree
 
 // An approach's passes over the timers, from when it took over until the other did.
 data Turn { approach: Approach, pass_ms: Int, total_ms: Int = 0 }
@@ -86,18 +87,11 @@ fn WorkClock.make_pass(edit self, approach: Approach, times: PassTimes) {
 fn check_turns(time_ms: TimeMs, rounding_ms: PassTimes, tree_ms: PassTimes) {
   timers = [3, 1, 2]
   (timings, all_turns) = with FineClock = WorkClock {} {
-    timed = time_in_turns(
-      timers,
-      time_ms * 1ms,
-      batch => {
-        expect batch == timers
-        FineClock.make_pass(:rounding, rounding_ms)
-      },
-      batch => {
-        expect batch == timers
-        FineClock.make_pass(:tree, tree_ms)
-      },
-    )
+    timed = time_in_turns(timers, time_ms * 1ms, (approach, batch) => {
+      expect batch == timers
+      FineClock.make_pass(approach, if approach is :rounding { rounding_ms } else { tree_ms })
+      [0, 0, 0]
+    })
 
     (timed, FineClock.turns)
   }

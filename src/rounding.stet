@@ -91,6 +91,7 @@ pub simd fn fire_times<L: Layout>(layout: L, timers: [L.Packed]) -> List<u64> {
   claim result.size == timers.size
   claim every i in 0..timers.size { is_in_window(layout.unpack(timers[i]), result[i]) }
   claim every i in 0..timers.size { is_coarsest(layout.unpack(timers[i]), result[i]) }
+  claim every i in 0..timers.size { result[i] == round(layout.unpack(timers[i])) }
   claim never panics
 
   timers.map(timer => round(layout.unpack(timer)))

@@ -35,7 +35,18 @@ check_ratios() {
   ' || { echo "a ratio contradicts its timings:"; cat "$1"; exit 1; }
 }
 
+# Checks that each column has its own approach's time. Rounding is some 25 times as fast on the
+# default loads, so even with no vector instructions it's far ahead.
+check_columns() {
+  awk '
+    /^Nanoseconds per timer/ { inside = 1; getline; next }
+    inside && 2 * $2 > $4 { wrong = 1 }
+    END { exit wrong }
+  ' "$1" || { echo "rounding should take under half the tree's time:"; cat "$1"; exit 1; }
+}
+
 "$PROGRAM" > default
+check_columns default
 check_wakeups default
 check_timings default
 check_ratios default

@@ -1,0 +1,35 @@
+// The work that's timed. An approach is both a column's name and what's run for it, so neither can
+// be changed alone.
+import ./coalescing { follows_policy }
+import ./layout { Layout, unpacked }
+import ./rounding
+import ./wakeups { different, expiries }
+
+pub type Approach = rounding | tree
+
+// Gives every timer its fire time. The tree also leaves its wakeups in `tree_wakeups`, which saves
+// building it once more to count them.
+pub fn Approach.fire_times<L: Layout>(
+  self,
+  layout: L,
+  timers: [L.Packed],
+  edit tree_wakeups: Size,
+) -> List<u64> {
+  claim match self {
+    :rounding => result == expiries(unpacked(layout, timers)) and tree_wakeups == old tree_wakeups
+    :tree => follows_policy(unpacked(layout, timers), result) and tree_wakeups == different(result)
+  }
+
+  // Work that doesn't change the result would still be in the timing.
+  claim rounding.fire_times.calls.size == Int(self is :rounding)
+  claim coalescing.schedule.calls.size == Int(self is :tree)
+
+  match self {
+    :rounding => rounding.fire_times(layout, timers)
+    :tree => {
+      schedule = coalescing.schedule(layout, timers)
+      tree_wakeups = schedule.wakeups
+      schedule.fire_times
+    }
+  }
+}

@@ -1,0 +1,17 @@
+import ./layout { Wide }
+import ./timer { Timer }
+
+// The windows are 10 to 20, 15 to 30 and 33 to 41.
+const timers: List<Timer> = [
+  Timer { deadline: 10, slack: 10 },
+  Timer { deadline: 15, slack: 15 },
+  Timer { deadline: 33, slack: 8 },
+]
+
+test "each approach does its own work, on every timer" {
+  var tree_wakeups: Size = 0
+  expect Approach.rounding.fire_times(Wide {}, timers, edit tree_wakeups) == [16, 16, 40]
+  expect tree_wakeups == 0
+  expect Approach.tree.fire_times(Wide {}, timers, edit tree_wakeups) == [20, 20, 41]
+  expect tree_wakeups == 2
+}
