@@ -2,12 +2,18 @@
 import extra/timing
 import ./approach { Approach }
 import ./budget { Budget }
-import ./layout { Layout, Wide }
+import ./layout { Layout, Wide, unpacked }
 import ./loads { Load, Loads, Shape }
+import ./timer { Timer }
 import ./wakeups
 
 // `unmerged` is what the timers would need if each fired at its soft deadline.
 pub data WakeupCounts { unmerged: Size, rounding: Size, tree: Size, fewest: Size }
+
+// This leaves out the tree's count, which comes by way of extra/timing, where no proof can follow.
+spec fn WakeupCounts.are_for(self, timers: [Timer]) -> Bool {
+  wakeups.Counts { unmerged: @unmerged, rounding: @rounding, fewest: @fewest }.are_for(timers)
+}
 
 // How long each approach takes to give all of a load's timers their fire times, in each of the
 // rounds that they shared.
@@ -30,13 +36,34 @@ fn measure_in<L: Layout>(
   time_per_case: Duration,
 ) -> List<Measurement> {
   proved require shape.fits(layout)
+  claim result.size == chosen.size and every i in 0..chosen.size {
+    result[i].load == chosen[i]
+      and result[i].wakeups.are_for(loads.draw(layout, shape).timers(chosen[i]))
+  }
 
   all_counts = count_wakeups(layout, chosen, shape)
-  List.filled_by(chosen.size, i => {
-    (load, counts) = (chosen[i], all_counts[i])
-    (timings, tree) = time_both(layout, loads.generate(layout, load, shape), time_per_case)
-    Measurement { load, wakeups: WakeupCounts.of(counts, tree), timings }
-  })
+  var rows = List<Measurement>()
+  for at, load in chosen {
+    timers = loads.generate(layout, load, shape)
+    rows.push(measure_load(layout, load, timers, all_counts[at], time_per_case))
+  }
+
+  rows
+}
+
+// The counts have to be those of the timers that are timed, though they come from a sorted copy.
+fn measure_load<L: Layout>(
+  layout: L,
+  load: Load,
+  timers: [L.Packed],
+  counts: wakeups.Counts,
+  time_per_case: Duration,
+) -> Measurement {
+  proved require counts.are_for(unpacked(layout, timers)) and timers.size <= L.max_index
+  claim result.load == load and result.wakeups.are_for(unpacked(layout, timers))
+
+  (timings, tree) = time_both(layout, timers, time_per_case)
+  Measurement { load, wakeups: WakeupCounts.of(counts, tree), timings }
 }
 
 fn WakeupCounts.of(counts: wakeups.Counts, tree: Size) -> WakeupCounts {
