@@ -58,6 +58,7 @@ fn Bursts.draw(edit rng: random.Rng, shape: Shape) -> Bursts {
   Bursts { span: shape.span, period: Divisor.new(u64(period)), centers }
 }
 
+// The plain version of `squeeze`, which divides. It leaves alone a timer that no load can have.
 spec fn Bursts.squeezed(self, timer: Timer, load: Load) -> Timer {
   opaque
 
@@ -113,6 +114,7 @@ pub fn generate<L: Layout>(layout: L, load: Load, shape: Shape) -> List<L.Packed
   proved require shape.fits(layout)
   claim unpacked(layout, result) == draw(layout, shape).timers(load)
   claim result.size == shape.timers and every timer in result { shape.allows(layout.unpack(timer)) }
+  claim never panics
 
   Loads { bursts, uniform, .. } = draw(layout, shape)
   var timers = uniform
