@@ -4,7 +4,7 @@ import ./approach { Approach }
 import ./budget { Budget }
 import ./layout { Layout, Wide, unpacked }
 import ./loads { Load, Loads, Shape }
-import ./timer { Timer }
+import ./timer { Timer, are_in_order }
 import ./wakeups
 
 // `unmerged` is what the timers would need if each fired at its soft deadline.
@@ -76,22 +76,20 @@ fn count_wakeups<L: Layout>(layout: L, chosen: [Load], shape: Shape) -> List<wak
     result[i].are_for(loads.draw(layout, shape).timers(chosen[i]))
   }
 
+  claim never panics
+
   in_order = loads.in_order(layout, shape)
   counts = chosen.map(load => count_load(in_order, load))
-  prove every i in 0..chosen.size {
-    counts[i].are_for(loads.draw(layout, shape).timers(chosen[i]))
-  } by {
-    wakeups.order_is_ignored(
-      counts[i],
-      in_order.timers(chosen[i]),
-      loads.draw(layout, shape).timers(chosen[i]),
-    )
+  spec drawn = loads.draw(layout, shape)
+  prove every i in 0..chosen.size { counts[i].are_for(drawn.timers(chosen[i])) } by {
+    wakeups.order_is_ignored(counts[i], in_order.timers(chosen[i]), drawn.timers(chosen[i]))
   }
 
   counts
 }
 
 fn count_load<L: Layout>(in_order: Loads<L>, load: Load) -> wakeups.Counts {
+  proved require are_in_order(in_order.timers(load))
   claim result.are_for(in_order.timers(load))
 
   wakeups.count(in_order.size(), i => in_order.timer_at(load, i), proof_only(in_order.timers(load)))

@@ -23,8 +23,11 @@ pub trait Layout: Plain {
   // A timer whose window ends no sooner than any other starts.
   padding() -> Self.Packed uses nothing
 
-  sort_by_deadline(edit timers: [Self.Packed]) uses nothing
+  sort_by_deadline(self, edit timers: [Self.Packed]) uses nothing
     claim is_permutation(timers, old timers)
+    claim every j in 0..timers.size {
+      every i in 0..j { @unpack(timers[i]).deadline <= @unpack(timers[j]).deadline }
+    }
 
   // These store a number up to `max_index`, and read it back.
   const max_index: Size
@@ -52,7 +55,7 @@ pub Wide is Layout {
   inline fn pack(self, timer: Timer) -> Timer { timer }
   inline fn unpack(self, packed: Timer) -> Timer { packed }
   inline fn padding() -> Timer { Timer { deadline: u64.max_value(), slack: 0 } }
-  fn sort_by_deadline(edit timers: [Timer]) { timers.sort_by(timer => timer.deadline) }
+  fn sort_by_deadline(self, edit timers: [Timer]) { timers.sort_by(timer => timer.deadline) }
   max_index = Size.max_items()
   inline fn pack_index(position: Size) -> Size { position }
   inline fn unpack_index(index: Size) -> Size { index }
@@ -90,7 +93,7 @@ pub Narrow is Layout {
   }
 
   inline fn padding() -> u64 { u64.max_value() }
-  fn sort_by_deadline(edit timers: [u64]) { numbers.sort_u64s(edit timers) }
+  fn sort_by_deadline(self, edit timers: [u64]) { numbers.sort_u64s(edit timers) }
   max_index = Int(u32.max_value())
   inline fn pack_index(position: Size) -> u32 { u32(position) }
   inline fn unpack_index(index: u32) -> Size { index }

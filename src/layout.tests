@@ -15,7 +15,7 @@ test "timers come back whole, and sort by deadline" (pairs: List<(u32, u32)>) {
   expect packed.map(timer => narrow.unpack(timer)) == timers
 
   var in_order = copy packed
-  Narrow.sort_by_deadline(edit in_order)
+  narrow.sort_by_deadline(edit in_order)
   expect in_order.map(timer => narrow.unpack(timer))
     == timers.sorted_by(timer => (timer.deadline, timer.slack))
 }

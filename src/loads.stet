@@ -2,10 +2,12 @@
 //
 // The span is cut into equal periods, each with a center at a random time inside it. A deadline is
 // drawn evenly from the span, and then squeezed toward its period's center.
+part proofs/loads
+
 import random
 import ./divisor { Divisor }
 import ./layout { Layout, Narrow, unpacked }
-import ./timer { Timer }
+import ./timer { Timer, are_in_order }
 
 const periods = 100
 
@@ -45,6 +47,7 @@ const squeezes: List<Divisor> = Load.all.map(load => Divisor.new(u64(load.squeez
 type Bursts { span: Int, period: Divisor, centers: List<Int> }
   claim @centers.size * @period.value >= @span
   claim every center in @centers { 0 <= center < @span }
+  claim every i in 0..@centers.size { i * @period.value <= @centers[i] < (i + 1) * @period.value }
 
 fn Bursts.draw(edit rng: random.Rng, shape: Shape) -> Bursts {
   claim result.span == shape.span
@@ -71,7 +74,6 @@ spec fn Bursts.squeezed(self, timer: Timer, load: Load) -> Timer {
   Timer { deadline: u64(center + (time - center) / load.squeeze), slack: timer.slack }
 }
 
-// A time stays in its period, and never passes another.
 inline fn Bursts.squeeze(self, timer: Timer, load: Load) -> Timer {
   proved require timer.deadline < @span and timer.slack <= Int.max_value()
   claim result == @squeezed(timer, load)
@@ -139,8 +141,17 @@ pub fn in_order<L: Layout>(layout: L, shape: Shape) -> Loads<L> {
     is_permutation(result.timers(load), draw(layout, shape).timers(load))
   }
 
+  claim every load: Load { are_in_order(result.timers(load)) }
+  claim never panics
+
   var loads = draw(layout, shape)
-  L.sort_by_deadline(edit loads.uniform)
+  spec drawn = loads
+  layout.sort_by_deadline(edit loads.uniform)
+  prove every load: Load { is_permutation(loads.timers(load), drawn.timers(load)) } by {
+    keeps_timers(loads, drawn, load)
+  }
+
+  prove every load: Load { are_in_order(loads.timers(load)) } by { stays_in_order(loads, load) }
   loads
 }
 

@@ -2,7 +2,7 @@
 part proofs/wakeups
 
 import ./rounding { is_coarsest }
-import ./timer { Timer, is_in_window }
+import ./timer { Timer, are_in_order, is_in_window }
 
 // `unmerged` is what the timers would need if each fired at its soft deadline, and `fewest` is the
 // least that any schedule could have, if it knew all the timers in advance.
@@ -43,6 +43,7 @@ pub simd fn count(
 ) -> Counts {
   require size <= Size.max_items()
   proved require timers.size == size and every i in 0..size { timer_at(i) == timers[i] }
+  proved require are_in_order(timers)
   claim result.are_for(timers)
 
   var counts = Counts { unmerged: 0, rounding: 0, fewest: 0 }, last_deadline: u64 = 0
