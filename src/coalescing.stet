@@ -126,10 +126,8 @@ pub simd fn schedule<L: Layout>(layout: L, timers: [L.Packed]) -> Schedule {
       invariant have_joined(all, times, tree.windows)
       invariant are_guesses(tree, all, start, guesses)
 
-      spec (groups, windows) = (times, tree.windows)
       tree.prefetch(guesses[i + lead])
       times.push(u64(join_group(edit tree, layout.unpack(timer), guesses[i])))
-      proof one_more_joins(all, groups, windows, times[start + i])
     }
 
     guesses.copy_items(batch_size, 0, lead)

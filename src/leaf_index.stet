@@ -104,7 +104,6 @@ pub inline fn LeafIndex.move_fence(edit self, from: u64, to: u64, leaf: ProofOnl
   var node = @root
   for depth in 0..@height {
     invariant @spans.leads_to(from, @height - depth, node)
-    invariant @branches.size == before.branches.size and @fence_count() == before.fence_count()
     invariant every b in 0..@branches.size {
       if @spans.levels[b] > @height - depth {
         @branches[b].is_moved(before.branches[b], from, to)
@@ -239,11 +238,7 @@ inline fn Branch.slot_for(self, time: u64) -> Size {
   claim never panics
 
   var count = 0
-  for slot in 0..branch_width {
-    invariant 0 <= count <= slot and every i in 0..slot { (@fences[i] < time) == (i < count) }
-
-    count += Int(@fences[slot] < time)
-  }
+  for slot in 0..branch_width { count += Int(@fences[slot] < time) }
 
   count
 }

@@ -178,8 +178,6 @@ pub inline fn WindowTree.insert(edit self, place: Place, window: Timer) -> Size 
   edit leaf = @leaves[place.leaf]
   leaf.insert(@layout, place.slot, window, group)
   prove @leaves[place.leaf].fills(@layout, @index.leaf_spans()[place.leaf])
-  prove @is_in_order()
-  prove @has_each_group_once()
   if leaf.size == leaf_width - 1 { @split_leaf(place.leaf) }
   group
 }
@@ -194,10 +192,6 @@ pub inline fn WindowTree.ends(self) -> List<u64> {
   prove @has_each_group_once()
   var ends = List.filled(@group_count, u64(0))
   for at, leaf in @leaves {
-    invariant ends.size == @group_count and every group in 0..ends.size {
-      if @places[group].leaf < at { ends[group] == @windows[group].end }
-    }
-
     for slot in 0..Int(leaf.size) {
       invariant ends.size == @group_count and every group in 0..ends.size {
         if @places[group].leaf < at or (@places[group].leaf == at and @places[group].slot < slot) {

@@ -18,12 +18,6 @@ spec fn have_joined(timers: [Timer], groups: [u64], windows: [Span]) -> Bool {
     }
 }
 
-proof fn one_more_joins(timers: [Timer], groups: [u64], windows: [Span], group: u64) {
-  require have_joined(timers, groups, windows), groups.size < timers.size
-  require group == group_for(windows, timers[groups.size])
-  claim have_joined(timers, groups + [group], joined(windows, timers[groups.size]))
-}
-
 // There's a good guess for each timer from `start` on, as far as the guesses go.
 spec fn are_guesses<L: Layout>(
   tree: WindowTree<L>,
@@ -52,5 +46,4 @@ proof fn one_wakeup_each(
   claim different(times) == ends.size
 
   wakeups.same_times(times, ends)
-  wakeups.none_repeats(ends)
 }

@@ -163,18 +163,5 @@ proof fn moving_keeps_linked<L: Layout>(
   )
 
   // No other fence is passed on the way, since each is the end of a child's span.
-  prove every i in 0..before.size - 1 { not (to <= before.fences[i] < from) } by {
-    prove spans.is_link(
-      spans.levels[at] - 1,
-      L.unpack_index(before.children[i]),
-      before.part(spans.branches[at], i),
-      no_split(),
-    )
-  }
-
-  prove after.divides(spans.branches[at].moved(from, to))
-  prove every slot in 0..after.size {
-    after.part(spans.branches[at].moved(from, to), slot)
-      == before.part(spans.branches[at], slot).moved(from, to)
-  }
+  prove every i in 0..before.size - 1 { not (to <= before.fences[i] < from) }
 }

@@ -11,10 +11,7 @@ proof fn rounding_keeps_order(earlier: Timer, later: Timer, a: u64, b: u64) {
   require is_in_window(earlier, a) and is_coarsest(earlier, a) and is_in_window(later, b)
   claim a <= b
 
-  if b < a {
-    coarser_between(b, a)
-    prove is_in_window(earlier, a & (a - 1))
-  }
+  if b < a { coarser_between(b, a) }
 }
 
 // Clearing the later time's lowest bit gives a coarser time between the two.
@@ -41,11 +38,6 @@ pub proof fn same_times(a: [u64], b: [u64]) {
   require every time in a { b.has(time) }
   require every time in b { a.has(time) }
   claim different(a) == different(b)
-}
-
-pub proof fn none_repeats(times: [u64]) {
-  require times.all_distinct(time => time)
-  claim different(times) == times.size
 }
 
 pub proof fn order_is_ignored(counts: Counts, a: [Timer], b: [Timer]) {
@@ -95,17 +87,11 @@ proof fn leaders_are_fewest(leaders: [Timer], timers: [Timer], now: u64) {
 
   prove serves(wakeups_of(leaders), timers)
 
-  is_possible(wakeups_of(leaders), timers)
   prove every times: List<u64> {
     if serves(times, timers) { times.size >= leaders.size }
   } by {
     one_wakeup_for_each(leaders, times)
   }
-}
-
-proof fn is_possible(schedule: List<u64>, timers: [Timer]) {
-  require serves(schedule, timers), schedule.size <= Size.max_items()
-  claim any times: List<u64> { times.size == schedule.size and serves(times, timers) }
 }
 
 // Timers whose windows don't overlap can't share a wakeup.
