@@ -3,9 +3,17 @@
 import ./coalescing { follows_policy }
 import ./layout { Layout, unpacked }
 import ./rounding
+import ./timer { Timer }
 import ./wakeups { different, expiries }
 
 pub type Approach = rounding | tree
+
+pub spec fn Approach.gives(self, timers: [Timer], fire_times: [u64]) -> Bool {
+  match self {
+    :rounding => fire_times == expiries(timers)
+    :tree => follows_policy(timers, fire_times)
+  }
+}
 
 // Gives every timer its fire time. The tree also leaves its wakeups in `tree_wakeups`, which saves
 // building it once more to count them.
@@ -15,10 +23,8 @@ pub fn Approach.fire_times<L: Layout>(
   timers: [L.Packed],
   edit tree_wakeups: Size,
 ) -> List<u64> {
-  claim match self {
-    :rounding => result == expiries(unpacked(layout, timers)) and tree_wakeups == old tree_wakeups
-    :tree => follows_policy(unpacked(layout, timers), result) and tree_wakeups == different(result)
-  }
+  claim @gives(unpacked(layout, timers), result)
+  claim tree_wakeups == if self is :tree { different(result) } else { old tree_wakeups }
 
   // Work that doesn't change the result would still be in the timing.
   claim rounding.fire_times.calls.size == Int(self is :rounding)
