@@ -7,6 +7,11 @@ import ./loads { Load, Shape }
 fn fire_times(timers: [Timer]) -> List<u64> {
   wide = schedule(Wide {}, timers)
   if narrowed(timers) is some((narrow, packed)) { expect schedule(narrow, packed) == wide }
+  expect wide.wakeups == Set.of(wide.fire_times).size
+  for i, timer in timers {
+    expect timer.deadline <= wide.fire_times[i] <= timer.latest()
+  }
+
   wide.fire_times
 }
 
