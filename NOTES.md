@@ -11,11 +11,12 @@
    zero bits.
 3. The fast rounding gives the same expiry as clearing bits one at a time.
 4. The tree gives every timer a fire time inside its own window.
-5. The wakeups that are reported are the number of different fire times.
-6. The comparison is fair: both approaches get the same timers, and the same options give the same
-   timers on every run.
+5. The wakeups that are reported are the number of different fire times, and `fewest` is the least
+   that any schedule could have.
+6. The comparison is fair: both approaches get the same timers, a row counts the timers that it
+   times, and the same options give the same timers on every run.
 7. The two approaches are timed in turns, over the same rounds. Both timings and both spreads in a
-   row come from those rounds.
+   row come from those rounds, and each timing is of its own approach, on all of the timers.
 8. A row's ratio always agrees with its two timings. It's the larger over the smaller, and says
    "faster" only if rounding's is the smaller, and "slower" only if it's the larger.
 

@@ -69,24 +69,54 @@ timer, and is 10 to 26 times as fast as the tree. Ten million timers over 10s ta
 and 160 MB.
 
 ## What's proved
-For every timer whose window fits in 64 bits:
+These are proved of the functions that the program runs, for timers of both sizes.
+
+**Rounding,** for every timer whose window fits in 64 bits:
 - A rounded expiry is never before the soft deadline, or after that plus the slack.
 - No time in the window has more trailing zero bits than the rounded expiry.
 - The fast rounding gives the same expiry as the reference, which clears one bit at a time, and
   neither can panic.
-- When tree coalescing returns, it has as many fire times as timers.
-- A timer that's been packed into one word is the same when it's unpacked.
+
+**The tree,** for any such timers, in any order:
+- Every timer gets a fire time inside its own window.
+- A timer joins the earliest group that it overlaps, or starts one if there's none, and each group
+  fires at the end of its window. Reading ahead changes none of that.
+- It always finishes, and can't panic. With 8-byte timers that's for fewer than 2^32 of them, and a
+  larger load gets 16-byte ones.
+- Its count of wakeups is the number of different fire times.
+
+**The loads and their counts,** for any size, span, slacks and seed:
+- A load has as many timers as were asked for, each within the span and the slacks.
+- A timer is only packed into one word if it fits, and is the same when it's unpacked.
 - The fast division that makes the bursts gives the same result as plain division.
+- The timers that a row counts are the ones that it hands over to be timed.
+- `unmerged` is the number of different deadlines among them, and `rounding` of different rounded
+  expiries.
+- Some schedule fires them all inside their windows with `fewest` wakeups, and none has fewer.
+- Generating and counting them can't panic.
+
+**What's timed:** a pass for an approach runs that approach once and the other not at all, and
+gives that approach's fire time to every timer that it's passed.
+
+### Where the proofs stop
+- They can't follow timers through extra/timing. That it passes on a load unchanged is only tested.
+  The `tree` count comes from those timed passes, so that it reaches its row is only tested too.
+- They start once the options are read, and end before the report is laid out.
+- They say nothing about speed, or running out of memory.
+
+## What's checked on every run
+- Each timed pass gives as many fire times as the load has timers.
+- Both approaches have the same number of rounds.
 
 ## What's only tested
-- That the tree gives every timer a fire time inside its own window.
-- That the tree finds the earliest overlapping group, stays balanced and doesn't panic. It's
-  compared with a model that tries every group, and on larger loads with a sorted list. Its indexes
-  are checked at run time.
-- That `unmerged`, `rounding` and `tree` are the numbers of different fire times.
-- That `fewest` is the best possible, against a search of every schedule for small windows.
-- The shape of the loads, that a seed repeats them, and that timers are only packed if they fit.
-- That the approaches take turns on the same timers, and stop together after the right round. That
-  both have the same number of rounds is also checked on every run.
+- That each column has the time of its own approach's passes. That's tested with a fake clock, and
+  on real runs by checking that rounding is far faster on the default loads.
+- That the approaches take turns on the same timers, and stop together after the right round.
 - That a row's ratio agrees with its two timings, on generated rounds and on real ones.
+- That the tree stays shallow and about half full.
+- How much of the span the bursts fill, that every slack is used, and that a seed repeats its timers
+  and another changes them.
 - The options, and that each count and timing reaches the right column of the report.
+
+The tree is also compared with a model that tries every group, and on larger loads with a sorted
+list. `fewest` is compared with a search of every schedule for small windows.
