@@ -89,7 +89,7 @@ These are proved of the functions that the program runs, for timers of both size
 - A load has as many timers as were asked for, each within the span and the slacks.
 - A timer is only packed into one word if it fits, and is the same when it's unpacked.
 - The fast division that makes the bursts gives the same result as plain division.
-- The timers that a row counts are the ones that it hands over to be timed.
+- A row's counts are taken from the same timers as the load that's generated for timing.
 - `unmerged` is the number of different deadlines among them, and `rounding` of different rounded
   expiries.
 - Some schedule fires them all inside their windows with `fewest` wakeups, and none has fewer.
@@ -99,8 +99,9 @@ These are proved of the functions that the program runs, for timers of both size
 gives that approach's fire time to every timer that it's passed.
 
 ### Where the proofs stop
-- They can't follow timers through extra/timing. That it passes on a load unchanged is only tested.
-  The `tree` count comes from those timed passes, so that it reaches its row is only tested too.
+- They can't follow timers through extra/timing, so it's only tested that a load reaches the timed
+  passes unchanged. The `tree` count comes from those passes, and its way back to its row is only
+  tested too.
 - They start once the options are read, and end before the report is laid out.
 - They say nothing about speed, or running out of memory.
 

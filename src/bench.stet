@@ -102,6 +102,7 @@ fn time_both<L: Layout>(layout: L, timers: [L.Packed], time_per_case: Duration) 
   var tree_wakeups: Size = 0
   timings = time_in_turns(timers, time_per_case, (approach, batch) => {
     claim approach.gives(unpacked(layout, batch), result)
+    claim Approach.fire_times.calls.size == 1
 
     approach.fire_times(layout, batch, edit tree_wakeups)
   })
