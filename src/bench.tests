@@ -25,28 +25,32 @@ test "each timing is filed under its own approach" {
   expect timings.rounding.name == "rounding" and timings.tree.name == "tree"
 }
 
-// A clock that only moves when an approach works, and by a nanosecond each time that it's read.
-shared type WorkClock { ns: Int = 0, turns: List<Turn> = [] }
+// A clock that only moves when an approach works, and by `read_ns` each time that it's read.
+shared type WorkClock { ns: Int = 0, read_ns: Int = 1, turns: List<Turn> = [] }
 
 fn WorkClock.work(edit self, ns: Int) { @ns += ns }
 
 WorkClock is FineClock {
   fn nanos(edit self) -> Int {
-    @ns += 1
+    @ns += @read_ns
     @ns
   }
 }
 
-// How many rounds are behind each timing, if every pass over the timers takes this long.
-fn rounds_timed(time: Duration, rounding_ns: Int, tree_ns: Int) -> (Size, Size) {
-  with FineClock = WorkClock {} {
-    timings = time_in_turns([0], time, (approach, _) => {
+// The timings, if every pass over the timers takes this long.
+fn steady_timings(time: Duration, rounding_ns: Int, tree_ns: Int, read_ns: Int = 1) -> Timings {
+  with FineClock = WorkClock { read_ns } {
+    time_in_turns([0], time, (approach, _) => {
       FineClock.work(if approach is :rounding { rounding_ns } else { tree_ns })
       [0]
     })
-
-    (timings.rounding.samples_ns.size, timings.tree.samples_ns.size)
   }
+}
+
+// How many rounds are behind each timing.
+fn rounds_timed(time: Duration, rounding_ns: Int, tree_ns: Int) -> (Size, Size) {
+  timings = steady_timings(time, rounding_ns, tree_ns)
+  (timings.rounding.samples_ns.size, timings.tree.samples_ns.size)
 }
 
 test "rounding isn't timed on its own once the tree has had its time" {
@@ -62,6 +66,12 @@ test "timing ends for both when either has had its time and six rounds, or after
 test "both stop together even if a round is shorter than a microsecond" {
   (rounding, tree) = rounds_timed(each(1..6) * 1us, 10, each(20, 50, 100, 170))
   expect rounding == tree and tree >= 6
+}
+
+test "a short time doesn't add the clock's cost to a small load's timing" {
+  // These are what 100 timers and a reading of the clock cost on a real machine.
+  timings = steady_timings(10us, rounding_ns: 70, tree_ns: 2900, read_ns: 35)
+  expect timings.rounding.median().round() == 70.0
 }
 
 // An approach's passes over the timers, from when it took over until the other did.
