@@ -74,6 +74,20 @@ test "a short time doesn't add the clock's cost to a small load's timing" {
   expect timings.rounding.median().round() == 70.0
 }
 
+type PassNs = Int where 50 <= it <= 100_000
+type ReadNs = Int where 1 <= it <= 200
+
+test "a timing is within 1% of what a pass takes, however short the time" (
+  rounding_ns: PassNs,
+  tree_ns: PassNs,
+  read_ns: ReadNs,
+) {
+  timings = steady_timings(each(1us, 30us, 1ms, 12ms), rounding_ns, tree_ns, read_ns)
+  for (case, pass_ns) in [(timings.rounding, rounding_ns), (timings.tree, tree_ns)] {
+    expect (case.median() / F64(pass_ns) - 1.0).abs() <= 0.01
+  }
+}
+
 // An approach's passes over the timers, from when it took over until the other did.
 data Turn { approach: Approach, pass_ms: Int, total_ms: Int = 0 }
 
