@@ -19,6 +19,7 @@
    row come from those rounds, and each timing is of its own approach, on all of the timers.
 8. A row's ratio always agrees with its two timings. It's the larger over the smaller, and says
    "faster" only if rounding's is the smaller, and "slower" only if it's the larger.
+9. A short `--time` gives fewer rounds. It never lets the clock's own cost swamp a timing.
 
 ## Other rules
 - A window fits in 64 bits. No options can generate a timer whose deadline plus its slack doesn't.
@@ -37,5 +38,6 @@
 - A load's timing ends for both approaches together: once either has had `--time` and there have
   been six rounds, or else after the hundredth. The warm-up doesn't count. A round is whole passes
   over the load, so 100 can add up to less than `--time`, and six to more.
+- However short `--time` is, each approach makes enough passes in a round to fill about 100µs.
 - The exit code is 2 for a wrong option, 1 if the report can't be written, and 102 if the timers
   don't fit in memory.

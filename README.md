@@ -43,7 +43,7 @@ on the machine.
   scheduler needs to fire rounded timers in order, a job that the tree could also do.
 - The approaches take turns in every round, so all of a row's figures come from the same rounds.
   After a warm-up, both stop once either has had `--time` and there have been six rounds, or else
-  after the hundredth.
+  after the hundredth. A turn lasts about 100µs or more, however short `--time` is.
 - `rounding is` gives the larger of the row's two timings over the smaller, taken before they're
   rounded for printing. It says `faster` if rounding's is the smaller, and `slower` if it's the
   larger.
@@ -112,6 +112,7 @@ gives that approach's fire time to every timer that it's passed.
 ## What's only tested
 - That each column has the time of its own approach's passes. That's tested with a fake clock, and
   on real runs by checking that rounding is far faster on the default loads.
+- That a timing is within 1% of what its passes take, on a fake clock that's slow to read.
 - That the approaches take turns on the same timers, and stop together after the right round.
 - That a row's ratio agrees with its two timings, on generated rounds and on real ones.
 - That the tree stays shallow and about half full.

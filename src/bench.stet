@@ -110,6 +110,12 @@ fn time_both<L: Layout>(layout: L, timers: [L.Packed], time_per_case: Duration) 
   (timings, tree_wakeups)
 }
 
+const max_rounds = 100
+
+// A turn's time includes reading the clock and taking over from the other approach, which can cost
+// a microsecond. So an approach makes enough passes to fill about this long, whatever its time.
+const min_turn = 100us
+
 // The two take turns in each round, so a busy moment on the machine slows both. They also stop
 // together, since one that went on alone would have the caches to itself.
 fn time_in_turns<T>(
@@ -119,7 +125,12 @@ fn time_in_turns<T>(
 ) -> Timings {
   inputs = timing.inputs([timers])
   var budgets = Approach.all.map(_ => Budget.new(time_per_case))
-  report = timing.run(timing.Options { time_per_case }, (edit bench) => {
+  options = timing.Options {
+    time_per_case: max(time_per_case, max_rounds * min_turn),
+    rounds: max_rounds,
+  }
+
+  report = timing.run(options, (edit bench) => {
     if budgets.any(budget => budget.is_spent()) { return }
     for approach in Approach.all {
       budgets[Int(approach)].run_round(() => bench.time(approach.name, inputs, batch => {

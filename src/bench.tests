@@ -63,7 +63,7 @@ test "timing ends for both when either has had its time and six rounds, or after
   expect rounds_timed(500ms, 3_600_000, 3_600_000) == (100, 100)
 }
 
-test "both stop together even if a round is shorter than a microsecond" {
+test "both stop together even if the time is only a few microseconds" {
   (rounding, tree) = rounds_timed(each(1..6) * 1us, 10, each(20, 50, 100, 170))
   expect rounding == tree and tree >= 6
 }

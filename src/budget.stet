@@ -12,8 +12,7 @@ pub fn Budget.is_spent(self) -> Bool { @used_ns / 1000 >= @time.micros() and @ro
 
 // Runs a round and counts its time. The first is a warm-up, which doesn't count.
 pub fn Budget.run_round(edit self, round: fn()) {
-  // This is extra/timing's own clock. A coarser one could miss short rounds, and then extra/timing
-  // would stop one approach before its budget was spent.
+  // This is extra/timing's own clock, so a budget counts all the time that extra/timing does.
   start = FineClock.nanos()
   round()
   if @is_warm {
