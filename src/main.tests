@@ -74,3 +74,18 @@ test "a wrong option is refused" with scenarios {
       == CommandResult { exit_code: 2, stderr: "slack-bench: {mistake.message} (see --help)\n" }
   })
 }
+
+// The times in the help's sentence "Write a time as …".
+fn suggested_times(help: Str) -> List<Text> {
+  (_, some(rest)) = help.cut_text("Write a time as ") else panic("the help suggests some times")
+  rest.cut_text(".\n").0.replace(" or ", ", ").split_text(", ").map(time => "{time}")
+}
+
+test "every option that takes a time accepts each time that the help suggests" with scenarios {
+  option = each("--span", "--min-slack", "--max-slack", "--time")
+  with_tool(() => {
+    for time in suggested_times(run_command("--help").stdout) {
+      expect run_command("--timers 1 --min-slack 0s --max-slack 1h {option} {time}").stderr == ""
+    }
+  })
+}
