@@ -8,7 +8,8 @@ import ./loads { Load, Shape, TimerCount }
 import ./report
 
 // Compares two ways to make nearby timers fire together: rounding each expiry to a coarse
-// boundary, and merging overlapping windows in a tree. Write a time as 500ns, 50us, 1.5ms or 10s.
+// boundary, and merging overlapping windows in a tree. Write a time as 50us, 1.5ms or 10s.
+// The span and the slacks can be as fine as 1ns, and --time as fine as 1us.
 data Options {
   load: List<Load>,                                 // run only this load
   timers: TimerCount = 100_000,                     // how many timers each load has
