@@ -22,7 +22,19 @@ pub data Timings { rounding: timing.Case, tree: timing.Case }
 
 pub data Measurement { load: Load, wakeups: WakeupCounts, timings: Timings }
 
+// There's a row for each chosen load, with the counts for that load's timers.
+spec fn are_rows_for<L: Layout>(rows: [Measurement], chosen: [Load], drawn: Loads<L>) -> Bool {
+  rows.size == chosen.size and every i in 0..chosen.size {
+    rows[i].load == chosen[i] and rows[i].wakeups.are_for(drawn.timers(chosen[i]))
+  }
+}
+
 pub fn measure(chosen: [Load], shape: Shape, time_per_case: Duration) -> List<Measurement> {
+  claim match shape.narrow_layout() {
+    some(layout) => are_rows_for(result, chosen, loads.draw(layout, shape))
+    none => are_rows_for(result, chosen, loads.draw(Wide {}, shape))
+  }
+
   narrow = shape.narrow_layout() else return measure_in(Wide {}, chosen, shape, time_per_case)
   measure_in(narrow, chosen, shape, time_per_case)
 }
@@ -36,10 +48,7 @@ fn measure_in<L: Layout>(
   time_per_case: Duration,
 ) -> List<Measurement> {
   proved require shape.fits(layout)
-  claim result.size == chosen.size and every i in 0..chosen.size {
-    result[i].load == chosen[i]
-      and result[i].wakeups.are_for(loads.draw(layout, shape).timers(chosen[i]))
-  }
+  claim are_rows_for(result, chosen, loads.draw(layout, shape))
 
   all_counts = count_wakeups(layout, chosen, shape)
   var rows = List<Measurement>()
