@@ -79,3 +79,9 @@ loose      1,999,903   184,375  154,965  116,240           1.19
 patchy     1,999,972   495,035  364,613  309,480           1.36
 uniform    1,999,986   733,795  513,953  458,130           1.43
 END
+
+# With this --time, the two approaches take about six seconds. With the default they take one.
+start=$(date +%s)
+"$PROGRAM" --load bursty --time 3s > longer
+seconds=$(($(date +%s) - start))
+[ "$seconds" -ge 3 ] || { echo "--time 3s ended after ${seconds}s:"; cat longer; exit 1; }
