@@ -4,6 +4,10 @@
 - **What does a row say when its rounds are too uneven to tell?** The ticket wants the ratio however
   uneven they were, and also wants the row to say so. It does both, as in
   `not clear (40.00x faster)`. A row that's too short to tell has no ratio.
+- **Should a small load be timed on new timers in each pass?** Today each pass replays the same
+  ones, which flatters the tree by up to a third when there are a few thousand or fewer.
+- **Should the bench refuse a load that may not fit in memory?** Today it only stops by itself if
+  the system refuses it memory. A load that's just too large may be killed by the system instead.
 
 ## Rules that must always hold
 1. A rounded timer never fires before its soft deadline, or after that plus its slack.
@@ -40,5 +44,5 @@
   been six rounds, or else after the hundredth. The warm-up doesn't count. A round is whole passes
   over the load, so 100 can add up to less than `--time`, and six to more.
 - However short `--time` is, each approach makes enough passes in a round to fill about 100µs.
-- The exit code is 2 for a wrong option, 1 if the report can't be written, and 102 if the timers
-  don't fit in memory.
+- The exit code is 2 for a wrong option, 1 if the report can't be written, and 102 if the system
+  refuses the memory for the timers.

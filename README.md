@@ -53,6 +53,9 @@ on the machine.
 - Both timings are for a stream of timers. Rounding does several at once where the processor can,
   and the tree prefetches the leaves of the next few. A loop that sets one timer at a time would pay
   more for each.
+- Every pass replays the same timers. With a few thousand or fewer, the processor learns the tree's
+  branches, and its timing can be up to a third lower than it would be on new timers.
+- `spread` only covers one run. The shorter `--time` is, the more a busy moment can shift a row.
 - A timer takes 8 bytes if the span's and the largest slack's bits add up to 64 at most, as for four
   hours and 1ms. Otherwise it takes 16, and both approaches are slower.
 - Each load has 100 bursts. They fill 0.1% of the span in `bursty`, 1% in `clustered`, 10% in
@@ -89,7 +92,8 @@ These are proved of the functions that the program runs, for timers of both size
 - A load has as many timers as were asked for, each within the span and the slacks.
 - A timer is only packed into one word if it fits, and is the same when it's unpacked.
 - The fast division that makes the bursts gives the same result as plain division.
-- A row's counts are taken from the same timers as the load that's generated for timing.
+- A row's `unmerged`, `rounding` and `fewest` are counted on the timers that are generated for
+  timing that load.
 - `unmerged` is the number of different deadlines among them, and `rounding` of different rounded
   expiries.
 - Some schedule fires them all inside their windows with `fewest` wakeups, and none has fewer.
@@ -106,7 +110,7 @@ gives that approach's fire time to every timer that it's passed.
 - They say nothing about speed, or running out of memory.
 
 ## What's checked on every run
-- Each timed pass gives as many fire times as the load has timers.
+- Each timed pass gives a fire time for every timer that was handed to extra/timing.
 - Both approaches have the same number of rounds.
 
 ## What's only tested
