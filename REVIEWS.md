@@ -1,0 +1,47 @@
+# Reviews
+
+## Independent review, 2027-01-07
+
+### What was tried
+- All four counts of all five loads, against a model written separately, on 4,171 random shapes.
+  They had spans and slacks up to 2^63 - 1, both timer sizes, and sizes around the tree's batches
+  and leaves. All agreed.
+- Five million timers with many ties, with no slack, and with slacks far above the span. None was
+  slow.
+- Odd, huge and repeated options, a full disk, a closed output, and loads far too large for memory.
+- 150 runs that were stopped and resumed at random. None failed the check on equal rounds.
+- Timings of 1 to 2,000,000 timers, with `--time` from 1µs to 3s.
+- What each claim that README.md relies on would permit, and two deliberate slips.
+
+### Bugs, both fixed
+1. **A short `--time` gave a small load a wrong ratio, with no warning.** `--timers 100 --time 10us`
+   gave 3.5 ns for rounding and `8.17x faster`, with a spread of 3%. A long run gives 0.7 ns and
+   about 40x. The rest was the cost of timing, which README.md says is flagged.
+2. **`--help` suggested a time that `--time` refuses.** It said "Write a time as 500ns", and `--time
+   500ns` exited with 2.
+
+### Slips that passed every proof and test, and no longer do
+- `measure` could give the 16-byte layout other options than the user's. That's now ruled out by a
+  claim.
+- `main` could ignore `--time`. That's now tested on a real run.
+
+### For the owner to decide
+- **Small loads flatter the tree.** Each pass replays the same timers. For 1,000 uniform ones, the
+  tree took 19 ns a timer, and 28 ns when each pass had other timers. Rounding didn't change, and at
+  100,000 timers the gap was lost in the noise. Timing several loads in turn would mend it, but a
+  row would no longer time just the timers that it counts.
+- **A load that's just too large for memory** may be killed by the system, with no message. One
+  that's far too large exits with 102. The first wasn't tried, since it would exhaust the machine.
+  The bench could estimate its memory and refuse.
+- **Rounding's timing depends a little on `--time`** for loads of 100,000 to 500,000 timers. It was
+  about a fifth higher with 10ms than with 500ms, probably because a turn of one pass starts with
+  the tree's data in the cache. An untimed pass before each turn could even that out, at the cost of
+  longer runs.
+- **The report doesn't say when timers take 16 bytes.** README.md gives the rule, but someone who
+  compares a span of four hours with one of five sees both timings rise with no reason given.
+
+### Gaps that the claims leave
+- No claim follows a load into the timed passes, or the tree's count back to its row. The model's
+  4,171 shapes covered that path, and found nothing.
+- The claims on a load would allow all of its timers to be the same, and those on `Narrow.fitting`
+  would allow 16 bytes for every load. Tests rule out both.
