@@ -1,20 +1,14 @@
 # Notes
 
 ## Open questions about the spec
-- **What does a row say when its rounds are too uneven to tell?** The ticket wants the ratio however
-  uneven they were, and also wants the row to say so. It does both, as in
-  `not clear (40.00x faster)`. A row that's too short to tell has no ratio.
-- **Should a small load be timed on new timers in each pass?** Today each pass replays the same
-  ones, which flatters the tree by up to a third when there are a few thousand or fewer.
-- **Should the bench refuse a load that may not fit in memory?** Today it only stops by itself if
-  the system refuses it memory. A load that's just too large may be killed by the system instead.
+None.
 
 ## Rules that must always hold
 1. A rounded timer never fires before its soft deadline, or after that plus its slack.
 2. A rounded timer fires on the coarsest boundary in its window: no time there has more trailing
    zero bits.
 3. The fast rounding gives the same expiry as clearing bits one at a time.
-4. The tree gives every timer a fire time inside its own window.
+4. The tree gives every timer that fires a time inside its own window.
 5. The wakeups that are reported are the number of different fire times, and `fewest` is the least
    that any schedule could have.
 6. The comparison is fair: both approaches get the same timers, a row counts the timers that it
@@ -24,15 +18,20 @@
 8. A row's ratio always agrees with its two timings. It's the larger over the smaller, and says
    "faster" only if rounding's is the smaller, and "slower" only if it's the larger.
 9. A short `--time` gives fewer rounds. It never lets the clock's own cost swamp a timing.
+10. A timer that's canceled in time never fires. Every other fires exactly once, inside its own
+    window, and on the coarsest boundary there if it's rounded.
+11. An approach's wakeups for a trace are the number of different fire times that `--fires` lists
+    for it, and never below `fewest`.
 
 ## Other rules
-- A window fits in 64 bits. No options can generate a timer whose deadline plus its slack doesn't.
+- A window fits in 64 bits. No options can generate a timer whose deadline plus its slack doesn't,
+  and a trace that has one is refused.
 - A window includes both of its ends, so two windows that only touch can share a wakeup.
 - Time 0 has 64 trailing zero bits, so a timer whose deadline is 0 rounds to 0.
 - The tree takes timers one at a time, and never moves one to another group, so it may wake more
   often than the best schedule. It may read ahead to prefetch, which changes no timer's group.
 - A timer that overlaps several groups joins the earliest. A group fires at the end of its window.
-- All of a load's timers are set before any fires, in random order, and none is canceled.
+- All of a generated load's timers are set before any fires, in random order, and none is canceled.
 - Deadlines are from 0 up to, but not including, `--span`. Each slack is drawn evenly from
   `--min-slack` to `--max-slack`, both included.
 - The span and the slacks are whole nanoseconds below 2^63. A fraction of a nanosecond is dropped.
@@ -44,5 +43,13 @@
   been six rounds, or else after the hundredth. The warm-up doesn't count. A round is whole passes
   over the load, so 100 can add up to less than `--time`, and six to more.
 - However short `--time` is, each approach makes enough passes in a round to fill about 100µs.
-- The exit code is 2 for a wrong option, 1 if the report can't be written, and 102 if the system
-  refuses the memory for the timers.
+- A trace's lines are bytes, so a name needn't be UTF-8. Only spaces and tabs separate fields, and a
+  CR is part of its field unless an LF follows. A byte-order mark at the very start is skipped.
+- A number in a trace may have leading zeros, which `--fires` leaves out. It can't have a sign.
+- A cancel for a name that was never set is still an event, so no later AT may be below its own.
+- An option that only shapes generated loads is refused with `--trace`, even at its default value.
+- `--time` is still checked with `--no-timing` or `--fires`, and then has no effect. Nor has
+  `--no-timing` with `--fires`.
+- The exit code is 2 for a wrong option or trace, 1 if the output can't be written, and 102 if the
+  system refuses the memory for the timers. A load or a trace that's just too large may be killed by
+  the system instead.
