@@ -2,6 +2,7 @@
 import extra/timing
 import ./approach { Approach }
 import ./budget { Budget }
+import ./coalescing
 import ./layout { Layout, Wide, unpacked }
 import ./loads { Load, Loads, Shape }
 import ./timer { Timer, are_in_order }
@@ -20,7 +21,7 @@ spec fn WakeupCounts.are_for(self, timers: [Timer]) -> Bool {
 pub data Timings { rounding: timing.Case, tree: timing.Case }
   where rounding.samples_ns.size == tree.samples_ns.size
 
-pub data Measurement { load: Load, wakeups: WakeupCounts, timings: Timings }
+pub data Measurement { load: Load, wakeups: WakeupCounts, timings: Timings? }
 
 // There's a row for each chosen load, with the counts for that load's timers.
 spec fn are_rows_for<L: Layout>(rows: [Measurement], chosen: [Load], drawn: Loads<L>) -> Bool {
@@ -29,7 +30,8 @@ spec fn are_rows_for<L: Layout>(rows: [Measurement], chosen: [Load], drawn: Load
   }
 }
 
-pub fn measure(chosen: [Load], shape: Shape, time_per_case: Duration) -> List<Measurement> {
+// With no `time_per_case`, nothing is timed.
+pub fn measure(chosen: [Load], shape: Shape, time_per_case: Duration?) -> List<Measurement> {
   claim match shape.narrow_layout() {
     some(layout) => are_rows_for(result, chosen, loads.draw(layout, shape))
     none => are_rows_for(result, chosen, loads.draw(Wide {}, shape))
@@ -45,7 +47,7 @@ fn measure_in<L: Layout>(
   layout: L,
   chosen: [Load],
   shape: Shape,
-  time_per_case: Duration,
+  time_per_case: Duration?,
 ) -> List<Measurement> {
   proved require shape.fits(layout)
   claim are_rows_for(result, chosen, loads.draw(layout, shape))
@@ -66,12 +68,17 @@ fn measure_load<L: Layout>(
   load: Load,
   timers: [L.Packed],
   counts: wakeups.Counts,
-  time_per_case: Duration,
+  time_per_case: Duration?,
 ) -> Measurement {
   proved require counts.are_for(unpacked(layout, timers)) and timers.size <= L.max_index
   claim result.load == load and result.wakeups.are_for(unpacked(layout, timers))
 
-  (timings, tree) = time_both(layout, timers, time_per_case)
+  time = time_per_case else {
+    tree = coalescing.schedule(layout, timers).wakeups
+    return Measurement { load, wakeups: WakeupCounts.of(counts, tree), timings: none }
+  }
+
+  (timings, tree) = time_both(layout, timers, time)
   Measurement { load, wakeups: WakeupCounts.of(counts, tree), timings }
 }
 

@@ -25,6 +25,17 @@ test "each timing is filed under its own approach" {
   expect timings.rounding.name == "rounding" and timings.tree.name == "tree"
 }
 
+test "with no timing, the tree is still counted, and the clock is never read" {
+  span = each(1_000_000, Int.max_value())  // The second needs the wide layout.
+  shape = Shape { timers: 300, span, min_slack: 0, max_slack: span / 100, seed: 1 }
+  untimed = measure(Load.all, shape, none)
+  expect FineClock.nanos never called
+  for row in untimed {
+    fire_times = coalescing.schedule(Wide {}, loads.generate(Wide {}, row.load, shape)).fire_times
+    expect row.timings is none and row.wakeups.tree == Set.of(fire_times).size
+  }
+}
+
 // A clock that only moves when an approach works, and by `read_ns` each time that it's read.
 shared type WorkClock { ns: Int = 0, read_ns: Int = 1, turns: List<Turn> = [] }
 

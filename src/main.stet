@@ -18,6 +18,7 @@ data Options {
   max_slack: NanoDuration = NanoDuration.of(1ms),   // the most slack that a timer has
   seed: u64 = 1,                                    // the same seed gives the same timers
   time: Duration = 500ms,                           // how long to time each approach on each load
+  no_timing: Bool,                                  // only count the wakeups
 }
   where span.ns > 0, "--span must be above 0",
     min_slack.ns >= 0, "--min-slack can't be negative",
@@ -43,11 +44,16 @@ fn Options.shape(self) -> Shape {
 
 fn Options.includes(self, load: Load) -> Bool { @load.is_empty() or @load.has(load) }
 
+fn Options.time_per_case(self) -> Duration? {
+  if @no_timing { none } else { @time }
+}
+
 fn main() -> u8 {
   cores.use_huge_pages()
   options = cli.read<Options>("slack-bench") catch e { return cli.report(e) }
   shape = options.shape()
-  measurements = bench.measure(Load.all.filter(load => options.includes(load)), shape, options.time)
+  chosen = Load.all.filter(load => options.includes(load))
+  measurements = bench.measure(chosen, shape, options.time_per_case())
   io.write_stdout(report.text(shape, measurements)) catch e {
     return io.report(1, "slack-bench: the report was lost: {e}")
   }

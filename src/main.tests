@@ -52,6 +52,22 @@ test "chosen loads run once each, from bursty to uniform" with scenarios {
   })
 }
 
+test "--no-timing ends the report after the wakeups" with scenarios {
+  expected = """
+    2,000 timers over 1s, with 50µs to 1ms of slack (seed 7)
+
+    Wakeups
+    load     unmerged  rounding   tree  fewest  rounding/tree
+    bursty      1,996       264    100     100           2.64
+    uniform     2,000     1,470  1,065   1,044           1.38
+
+    """
+  with_tool(() => {
+    expect run_command("--load uniform --load bursty --timers 2000 --span 1s --seed 7 --no-timing")
+      == CommandResult { stdout: expected }
+  })
+}
+
 table Mistake    | arguments: Str                             | message: Str {
   no_timers      | "--timers 0"                               | "--timers must be 1 to 281474976710656"
   no_span        | "--span 0s"                                | "--span must be above 0"

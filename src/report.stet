@@ -6,11 +6,11 @@ import ./bench { Measurement, Timings }
 import ./loads { Shape }
 
 pub fn text(shape: Shape, measurements: [Measurement]) -> Text {
-  sections: List<Text> = [
-    "{heading(shape)}\n",
-    "Wakeups\n{wakeup_table(measurements)}",
-    "Nanoseconds per timer\n{timing_table(measurements, shape.timers)}",
-  ]
+  var sections: List<Text> = ["{heading(shape)}\n", "Wakeups\n{wakeup_table(measurements)}"]
+  if measurements.any(measurement => measurement.timings is not none) {
+    sections.push("Nanoseconds per timer\n{timing_table(measurements, shape.timers)}")
+  }
+
   sections.join("\n")
 }
 
@@ -42,7 +42,7 @@ fn wakeup_table(measurements: [Measurement]) -> Text {
 fn timing_table(measurements: [Measurement], timers: Int) -> Text {
   var rows: List<List<Text>> = [["load", "rounding", "spread", "tree", "spread", "rounding is"]]
   for measurement in measurements {
-    timings = measurement.timings
+    timings = measurement.timings else panic("every row is timed if any is")
     rows.push([
       measurement.load.name,
       time_per_timer(timings.rounding, timers),
