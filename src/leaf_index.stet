@@ -2,10 +2,11 @@
 part proofs/leaf_index
 
 import ./layout { Layout }
-import ./slices { insert_at }
+import ./slices { insert_at, remove_at }
 import ./span { Span, are_apart }
 
-// A branch is split as soon as it has one child fewer than its width.
+// A branch is split as soon as it has one child fewer than its width. Branches are never merged, so
+// removals can leave one with a single child.
 const branch_width = 16
 
 // The unused part of a branch is filled with this. No time is after it, so a search can ignore the
@@ -131,6 +132,47 @@ pub inline fn LeafIndex.move_fence(edit self, from: u64, to: u64, leaf: ProofOnl
   }
 
   @spans = proof_only(@spans.moved(from, to))
+}
+
+// If `leaf` ends at `end`, gives all of its times to the next leaf, so that no search reaches it
+// again. The last leaf has no fence, so it stays.
+pub fn LeafIndex.remove_leaf(edit self, end: u64, leaf: ProofOnly<Size>) {
+  spec spans = (old self).leaf_spans()
+  proved require @is_valid() and leaf < spans.size and spans[leaf].has(end)
+  claim @is_valid()
+  claim @leaf_spans()
+    == if spans[leaf].end == end {
+      spans.map(span => span.moved(end, spans[leaf].start - 1))
+    } else {
+      spans
+    }
+
+  claim never panics
+
+  fork = @fork_above(end) else return
+  edit branch = @branches[fork]
+  fence = branch.remove_child(branch.slot_for(end))
+
+  // A last child's times have gone to the leaf before it, which has to pass them on.
+  if fence < end { @move_fence(end, fence, proof_only(leaf)) }
+}
+
+// The lowest branch that leads to both the leaf that ends at `end` and some other. Returns none if
+// no leaf ends then.
+inline fn LeafIndex.fork_above(self, end: u64) -> Size? {
+  proved require @is_linked(no_split())
+  claim never panics
+
+  var node = @root, fork = @root, is_fence = false
+  for _ in 0..@height {
+    branch = @branches[node]
+    slot = branch.slot_for(end)
+    if branch.size > 1 { fork = node }
+    if slot < branch.size - 1 and branch.fences[slot] == end { is_fence = true }
+    node = branch.child(slot)
+  }
+
+  if is_fence { fork } else { none }
 }
 
 // Adds the later half of the leaf `earlier`, and splits each branch that this fills. Few splits go
@@ -261,4 +303,18 @@ fn Branch.add_child(edit self, slot: Size, split: Split) {
   insert_at(edit @fences, @size - 1, slot, split.fence)
   insert_at(edit @children, @size, slot + 1, L.pack_index(split.node))
   @size += 1
+}
+
+// Removes a child with the fence after it, or the one before it if it's the last. Returns the
+// fence.
+fn Branch.remove_child(edit self, slot: Size) -> u64 {
+  proved require slot < @size and 2 <= @size < branch_width
+  claim never panics
+
+  at = min(slot, @size - 2)
+  fence = @fences[at]
+  remove_at(edit @fences, @size - 1, at, last_time)
+  remove_at(edit @children, @size, slot, L.pack_index(0))
+  @size -= 1
+  fence
 }

@@ -2,6 +2,10 @@
 
 pub spec data Span { start: Int, end: Int }
 
+pub spec fn no_times() -> Span { Span { start: 0, end: -1 } }
+
+pub spec fn Span.is_empty(self) -> Bool { @end < @start }
+
 pub spec fn Span.has(self, time: Int) -> Bool { @start <= time <= @end }
 
 pub spec fn Span.contains(self, other: Span) -> Bool { @start <= other.start and other.end <= @end }

@@ -6,11 +6,13 @@ part proofs/window_tree
 
 import ./layout { Layout, holds }
 import ./leaf_index { LeafIndex, Split, all_times }
-import ./slices { insert_at }
-import ./span { Span, are_apart }
+import ./slices { insert_at, remove_at }
+import ./span { Span, are_apart, no_times }
 import ./timer { Timer }
 
-// A leaf is split as soon as it has one window fewer than its width.
+// A leaf is split as soon as it has one window fewer than its width. Leaves are never merged, but
+// an empty one leaves the index, unless it's the last. Its number isn't reused, so guesses stay
+// good.
 const leaf_width = 32
 
 // The unused part of a leaf is filled with the layout's padding. No deadline is after that, so a
@@ -22,7 +24,7 @@ type Leaf<L: Layout> {
 }
 
 // Each leaf's fence in the index is the end of its last window. Groups are numbered in the order of
-// insertion.
+// insertion, and one that was removed has no times in its window.
 pub type WindowTree<L: Layout> {
   pub readonly layout: L,
   leaves: List<Leaf<L>>,
@@ -40,7 +42,7 @@ pub spec fn WindowTree.is_valid(self) -> Bool {
   @is_in_order() and @has_each_group_once() and @has_room() and @leaves.size <= @group_count + 1
 }
 
-// Where a window is or would go, until the next insertion.
+// Where a window is or would go, until the next insertion or removal.
 pub type Place { leaf: Size, slot: Size }
 
 // The group whose window is at the place.
@@ -182,6 +184,27 @@ pub inline fn WindowTree.insert(edit self, place: Place, window: Timer) -> Size 
   group
 }
 
+// Removes the window at the place.
+pub inline fn WindowTree.remove(edit self, place: Place) {
+  proved require @is_valid() and @group_at(place) is not none
+  claim @is_valid() and @keeps_guesses(old self)
+  claim (old self).group_at(place) is some(group)
+    and 0 <= group < (old @windows).size
+    and @windows == (old @windows).with_item_at(group, no_times())
+  claim never panics
+
+  edit leaf = @leaves[place.leaf]
+  end = @layout.unpack(leaf.windows[place.slot]).latest()
+  @windows = proof_only(@windows.with_item_at(leaf.group(place.slot), no_times()))
+  leaf.remove(place.slot)
+  if leaf.size == 0 {
+    @index.remove_leaf(end, proof_only(place.leaf))
+  } else if place.slot == leaf.size {
+    last = @layout.unpack(leaf.windows[place.slot - 1])
+    @index.move_fence(end, last.latest(), proof_only(place.leaf))
+  }
+}
+
 // The end of each group's window.
 pub inline fn WindowTree.ends(self) -> List<u64> {
   proved require @is_valid()
@@ -245,6 +268,15 @@ inline fn Leaf.insert(edit self, layout: L, at: Size, window: Timer, group: Size
   insert_at(edit @windows, @size, at, layout.pack(window))
   insert_at(edit @groups, @size, at, L.pack_index(group))
   @size += 1
+}
+
+inline fn Leaf.remove(edit self, at: Size) {
+  proved require at < @size < leaf_width
+  claim never panics
+
+  remove_at(edit @windows, @size, at, L.padding())
+  remove_at(edit @groups, @size, at, L.pack_index(0))
+  @size -= 1
 }
 
 // Counts the windows that end before `time`. It doesn't stop early, since that would be hard to
