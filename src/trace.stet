@@ -1,0 +1,62 @@
+// The timers that an event loop set and canceled, in the order that it did so.
+import ./timer { Timer }
+
+// Timers are numbered in the order that they were set, and `sets_before` of them came before this.
+pub data Cancel { timer: Size, at: u64, sets_before: Size }
+
+// The cancels are in order. Each is for its own timer, which has been set by then, and no timer
+// that's set after it is due before it.
+pub spec fn are_cancels_for(cancels: [Cancel], timers: [Timer]) -> Bool {
+  (every cancel in cancels {
+    cancel.timer < cancel.sets_before <= timers.size
+      and every later in cancel.sets_before..timers.size { cancel.at <= timers[later].deadline }
+  })
+    and every j in 0..cancels.size {
+      every i in 0..j {
+        cancels[i].sets_before <= cancels[j].sets_before and cancels[i].timer != cancels[j].timer
+      }
+    }
+}
+
+pub type Trace {
+  pub readonly timers: List<Timer> = [],
+  pub readonly cancels: List<Cancel> = [],
+  pub readonly now: u64 = 0,  // the time of the latest event
+  has_cancel: List<Bool> = [],
+
+  // The timers' names, end to end, since there may be millions.
+  names: List<u8> = [],
+  name_ends: List<Size> = [],
+}
+  claim are_cancels_for(@cancels, @timers) and @has_cancel.size == @timers.size
+  claim every cancel in @cancels { cancel.at <= @now and @has_cancel[cancel.timer] }
+
+pub fn Trace.new() -> Trace { Trace {} }
+
+// Moves on to the time of the next event.
+pub fn Trace.advance(edit self, at: u64) {
+  require at >= @now
+
+  @now = at
+}
+
+pub fn Trace.set(edit self, name: [u8], timer: Timer) {
+  require timer.deadline >= @now
+
+  @timers.push(timer)
+  @has_cancel.push(false)
+  @names.extend(name)
+  @name_ends.push(@names.size)
+}
+
+// Only a timer's first cancel is kept. If that one is too late, so are the rest.
+pub fn Trace.cancel(edit self, timer: Size) {
+  if @has_cancel[timer] { return }
+  @has_cancel[timer] = true
+  @cancels.push(Cancel { timer, at: @now, sets_before: @timers.size })
+}
+
+pub fn Trace.name(self, timer: Size) -> [u8] {
+  start = if timer == 0 { 0 } else { @name_ends[timer - 1] }
+  @names[start..@name_ends[timer]]
+}
