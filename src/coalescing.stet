@@ -10,12 +10,12 @@ import ./window_tree { WindowTree, first_leaf }
 
 // A large tree mostly waits for memory. So leaves are looked up for a batch of timers at once, and
 // each is prefetched some timers before its turn. That changes no timer's group.
-const batch_size = 64
-const lead = 8
+pub const batch_size = 64
+pub const lead = 8
 
 // The policy, with no tree. A timer joins the earliest group whose window overlaps its own, or else
 // starts a group. Groups are positions in `windows`.
-spec fn group_for(windows: [Span], timer: Timer) -> Int {
+pub spec fn group_for(windows: [Span], timer: Timer) -> Int {
   opaque
 
   claim 0 <= result <= windows.size
@@ -44,7 +44,7 @@ spec fn group_for(windows: [Span], timer: Timer) -> Int {
 }
 
 // Its group's window shrinks to the overlap.
-spec fn joined(windows: [Span], timer: Timer) -> [Span] {
+pub spec fn joined(windows: [Span], timer: Timer) -> [Span] {
   group = group_for(windows, timer)
   if group == windows.size { return windows + [timer.window()] }
   windows.with_item_at(group, windows[group].overlap(timer.window()))
@@ -72,7 +72,11 @@ pub spec fn follows_policy(timers: [Timer], fire_times: [u64]) -> Bool {
 }
 
 // Returns the timer's group.
-inline fn join_group<L: Layout>(edit tree: WindowTree<L>, timer: Timer, leaf_guess: Size) -> Size {
+pub inline fn join_group<L: Layout>(
+  edit tree: WindowTree<L>,
+  timer: Timer,
+  leaf_guess: Size,
+) -> Size {
   proved require tree.is_valid() and tree.is_guess_for(leaf_guess, timer.deadline)
   proved require holds(tree.layout, timer) and tree.windows.size < L.max_index
   claim tree.is_valid() and tree.keeps_guesses(old tree)

@@ -18,6 +18,11 @@ pub spec fn are_cancels_for(cancels: [Cancel], timers: [Timer]) -> Bool {
     }
 }
 
+// Whether a cancel stops this timer from firing at `time`. One at that very time comes first.
+pub spec fn is_canceled_by(cancels: [Cancel], timer: Int, time: Int) -> Bool {
+  any cancel in cancels { cancel.timer == timer and cancel.at <= time }
+}
+
 pub type Trace {
   pub readonly timers: List<Timer> = [],
   pub readonly cancels: List<Cancel> = [],
@@ -54,6 +59,22 @@ pub fn Trace.cancel(edit self, timer: Size) {
   if @has_cancel[timer] { return }
   @has_cancel[timer] = true
   @cancels.push(Cancel { timer, at: @now, sets_before: @timers.size })
+}
+
+// Takes the time that each timer is due to fire, and leaves none for those that are canceled by
+// then.
+pub fn Trace.fire_times(self, due: [u64]) -> List<u64?> {
+  require due.size == @timers.size
+  claim result.size == due.size and every i in 0..due.size {
+    result[i] == if is_canceled_by(@cancels, i, due[i]) { none } else { some(due[i]) }
+  }
+
+  var times = due.map(time => some(time))
+  for cancel in @cancels {
+    if cancel.at <= due[cancel.timer] { times[cancel.timer] = none }
+  }
+
+  times
 }
 
 pub fn Trace.name(self, timer: Size) -> [u8] {

@@ -1,10 +1,5 @@
+import ./helpers { trace_of }
 import ./trace { Cancel }
-
-fn trace_of(text: [u8]) -> Trace {
-  var reader = TraceReader.new()
-  for line in text.split('\n') { reader.add_line(line) }
-  reader.finish()
-}
 
 test "spaces and tabs separate fields, and blank lines and comments are skipped" {
   trace = trace_of("#\n \t\n\t 5\tset \t#a,1  007 0 \n  #9 set b 9 9\n\n5 set set 5 1")

@@ -19,7 +19,7 @@ spec fn have_joined(timers: [Timer], groups: [u64], windows: [Span]) -> Bool {
 }
 
 // There's a good guess for each timer from `start` on, as far as the guesses go.
-spec fn are_guesses<L: Layout>(
+pub spec fn are_guesses<L: Layout>(
   tree: WindowTree<L>,
   timers: [Timer],
   start: Size,

@@ -1,0 +1,126 @@
+import random
+import ./helpers { narrowed, random_trace, trace_of }
+import ./layout { Wide }
+import ./loads { Load, Shape }
+import ./trace { Trace }
+
+// Tries both layouts, if the timers fit the narrow one.
+fn fire_times(trace: Trace) -> List<u64?> {
+  due = due_times(Wide {}, trace.timers, trace.cancels)
+  if narrowed(trace.timers) is some((narrow, packed)) {
+    expect due_times(narrow, packed, trace.cancels) == due
+  }
+
+  trace.fire_times(due)
+}
+
+fn replayed(lines: [Str]) -> List<u64?> { fire_times(trace_of(lines.join("\n"))) }
+
+// The ticket's rules with no tree. It keeps the waiting groups, and fires each as time passes it.
+type Model { waiting: List<Waiting> = [], fired: List<u64?> = [] }
+data Waiting { start: u64, end: u64, timers: List<Size> }
+
+fn Model.fire_before(edit self, time: i128) {
+  for group in @waiting {
+    if group.end >= time { continue }
+    for timer in group.timers { @fired[timer] = group.end }
+  }
+
+  @waiting.retain(group => group.end >= time)
+}
+
+fn Model.set(edit self, timer: Timer) {
+  at = @waiting.partition_point(group => group.end < timer.deadline)
+  if at == @waiting.size or @waiting[at].start > timer.latest() {
+    @waiting.insert(at, Waiting { start: timer.deadline, end: timer.latest(), timers: [] })
+  }
+
+  edit group = @waiting[at]
+  group.start = max(group.start, timer.deadline)
+  group.end = min(group.end, timer.latest())
+  group.timers.push(@fired.size)
+  @fired.push(none)
+}
+
+fn Model.cancel(edit self, cancel: Cancel) {
+  @fire_before(cancel.at)
+  at = @waiting.find_where(group => group.timers.has(cancel.timer)) else return
+  @waiting[at].timers.retain(timer => timer != cancel.timer)
+  if @waiting[at].timers.is_empty() { _ = @waiting.remove(at) }
+}
+
+fn model(trace: Trace) -> List<u64?> {
+  var model = Model {}
+  for cancel in trace.cancels {
+    for timer in trace.timers[model.fired.size..cancel.sets_before] { model.set(timer) }
+    model.cancel(cancel)
+  }
+
+  for timer in trace.timers[model.fired.size..] { model.set(timer) }
+  model.fire_before(i128(u64.max_value()) + 1)
+  model.fired
+}
+
+test "a cancel is in time until its group has fired" {
+  expect replayed(["0 set a 10 10", "20 cancel a"]) == [none]
+  expect replayed(["0 set a 10 10", "21 cancel a"]) == [20]
+  expect replayed(["0 set a 10 10", "0 set b 12 3", "15 cancel a"]) == [none, 15]
+  expect replayed(["0 set a 10 10", "0 set b 12 3", "16 cancel a"]) == [15, 15]
+  expect replayed(["0 set a 0 0", "0 cancel a"]) == [none]
+}
+
+test "a timer can join a group at the very time that it's due" {
+  expect replayed(["0 set a 10 10", "20 set b 20 5", "21 set c 21 4"]) == [20, 20, 25]
+}
+
+test "a group's window doesn't widen when a timer leaves it" {
+  expect replayed(["0 set a 100 100", "0 set b 140 10", "1 cancel b", "2 set c 160 20"])
+    == [150, none, 180]
+}
+
+test "nothing joins a group that's gone" {
+  expect replayed(["0 set a 10 10", "1 cancel a", "1 set b 15 20"]) == [none, 35]
+  expect replayed(["0 set a 10 10", "1 set a 15 20"]) == [none, 35]
+  expect replayed(["0 set a 10 10", "0 set b 10 10", "1 set a 15 20"]) == [none, 20, 20]
+}
+
+test "a group at the end of the clock can be canceled" {
+  last = u64.max_value()
+  expect replayed(["0 set a {last} 0", "{last} set a {last} 0"]) == [none, last]
+
+  // This window ends after the last deadline that the narrow layout can hold.
+  expect replayed(["0 set a {last >> 4} 15", "1 set a {last >> 4} 1"]) == [none, (last >> 4) + 1]
+}
+
+test "with no cancels, a trace gets the times that a generated load does" {
+  shape = Shape { timers: 3000, span: 300_000_000, min_slack: 0, max_slack: 100_000, seed: 1 }
+  timers = loads.generate(Wide {}, each(Load.all), shape)
+  expect due_times(Wide {}, timers, []) == coalescing.schedule(Wide {}, timers).fire_times
+}
+
+test "matches the model on crowded traces" (seed: u64, steps: u8, bits: u8) {
+  trace = random_trace(seed, steps, pace: bits % 4, reach: 30, max_slack: bits / 4 % 16)
+  expect fire_times(trace) == model(trace)
+}
+
+test "matches the model when the tree has several levels" {
+  trace =
+    random_trace(each(1, 2, 3), 2000, pace: each(0, 10), reach: 20_000, max_slack: each(0, 30))
+  expect fire_times(trace) == model(trace)
+}
+
+test "matches the model when whole branches are emptied and filled again" (seed: u64) {
+  var rng = random.new(seed), trace = Trace.new()
+  for _ in 0..3 {
+    for _ in 0..400 {
+      trace.set("t", Timer { deadline: u64(rng.below(9000)), slack: u64(rng.below(8)) })
+    }
+
+    (from, to) = (rng.below(3000), rng.between(5000, 12_000))
+    for timer in 0..trace.timers.size {
+      if from <= trace.timers[timer].deadline <= to { trace.cancel(timer) }
+    }
+  }
+
+  expect fire_times(trace) == model(trace)
+}
