@@ -1,44 +1,64 @@
-// The slack-bench command. It reads the options, measures each load and prints the report.
+// The slack-bench command. It reads the options, measures each load or a trace, and prints the
+// report.
 import cli
 import cores
 import io
 import time { NanoDuration }
 import ./bench
+import ./fires { Fires }
 import ./loads { Load, Shape, TimerCount }
 import ./report
+import ./trace { Trace }
+import ./trace_reader { BadLine, TraceReader }
 
 // Compares two ways to make nearby timers fire together: rounding each expiry to a coarse
 // boundary, and merging overlapping windows in a tree. Write a time as 50us, 1.5ms or 10s.
 // The span and the slacks can be as fine as 1ns, and --time as fine as 1us.
+// Each line of a trace is "AT set NAME DEADLINE SLACK" or "AT cancel NAME", in nanoseconds.
 data Options {
-  load: List<Load>,                                 // run only this load
-  timers: TimerCount = 100_000,                     // how many timers each load has
-  span: NanoDuration = NanoDuration.of(10s),        // the time that the deadlines are spread over
-  min_slack: NanoDuration = NanoDuration.of(50us),  // the least slack that a timer has
-  max_slack: NanoDuration = NanoDuration.of(1ms),   // the most slack that a timer has
-  seed: u64 = 1,                                    // the same seed gives the same timers
-  time: Duration = 500ms,                           // how long to time each approach on each load
-  no_timing: Bool,                                  // only count the wakeups
+  load: List<Load>,          // run only this load
+  timers: TimerCount?,       // how many timers each load has (100000 by default)
+  span: NanoDuration?,       // the time that the deadlines are spread over (10s by default)
+  min_slack: NanoDuration?,  // the least slack that a timer has (50µs by default)
+  max_slack: NanoDuration?,  // the most slack that a timer has (1ms by default)
+  seed: u64?,                // the same seed gives the same timers (1 by default)
+  time: Duration = 500ms,    // how long to time each approach on each load
+  no_timing: Bool,           // only count the wakeups
+  trace: cli.FileOrDash?,    // replay this trace in place of the loads (- for standard input)
+  fires: Bool,               // list the trace's fire times in place of the report
 }
-  where span.ns > 0, "--span must be above 0",
-    min_slack.ns >= 0, "--min-slack can't be negative",
-    min_slack.ns <= max_slack.ns, "--min-slack is above --max-slack",
+  where trace is none or load.is_empty(), "--load can't be used with --trace",
+    trace is none or timers is none, "--timers can't be used with --trace",
+    trace is none or span is none, "--span can't be used with --trace",
+    trace is none or min_slack is none, "--min-slack can't be used with --trace",
+    trace is none or max_slack is none, "--max-slack can't be used with --trace",
+    trace is none or seed is none, "--seed can't be used with --trace",
+    trace is not none or not fires, "--fires needs --trace",
+    span_ns(span) > 0, "--span must be above 0",
+    min_slack_ns(min_slack) >= 0, "--min-slack can't be negative",
+    min_slack_ns(min_slack) <= max_slack_ns(max_slack), "--min-slack is above --max-slack",
     time > 0s, "--time must be above 0"
 
 Options is cli.Cli {
   load as "--load",
   span as "--span TIME",
   min_slack as "--min-slack TIME",
-  max_slack as "--max-slack TIME"
+  max_slack as "--max-slack TIME",
+  trace as "--trace FILE"
 }
+
+// The shape's defaults aren't on its options, because --trace has to know which ones were given.
+fn span_ns(given: NanoDuration?) -> Int { (given else NanoDuration.of(10s)).ns }
+fn min_slack_ns(given: NanoDuration?) -> Int { (given else NanoDuration.of(50us)).ns }
+fn max_slack_ns(given: NanoDuration?) -> Int { (given else NanoDuration.of(1ms)).ns }
 
 fn Options.shape(self) -> Shape {
   Shape {
-    timers: @timers,
-    span: @span.ns,
-    min_slack: @min_slack.ns,
-    max_slack: @max_slack.ns,
-    seed: @seed,
+    timers: @timers else 100_000,
+    span: span_ns(@span),
+    min_slack: min_slack_ns(@min_slack),
+    max_slack: max_slack_ns(@max_slack),
+    seed: @seed else 1,
   }
 }
 
@@ -51,12 +71,37 @@ fn Options.time_per_case(self) -> Duration? {
 fn main() -> u8 {
   cores.use_huge_pages()
   options = cli.read<Options>("slack-bench") catch e { return cli.report(e) }
+  if options.trace is some(file) { return run_trace(file.path(), options) }
+
   shape = options.shape()
   chosen = Load.all.filter(load => options.includes(load))
   measurements = bench.measure(chosen, shape, options.time_per_case())
-  io.write_stdout(report.text(shape, measurements)) catch e {
-    return io.report(1, "slack-bench: the report was lost: {e}")
+  io.write_stdout(report.text(shape, measurements)) catch e { return report_lost(e) }
+  0
+}
+
+// With no path, it reads standard input.
+fn run_trace(path: Path?, _options: Options) -> u8 {
+  trace = read_trace(path) catch e {
+    return match e {
+      BadLine(bad) => io.report(2, "slack-bench: line {bad.number}: {bad.problem.message}")
+      io.Error(reason) => io.report(2, "slack-bench: the trace can't be read: {reason}")
+    }
+  }
+
+  if trace.timers.is_empty() { return io.report(2, "slack-bench: the trace has no set") }
+
+  report.list_fires(trace, Fires.of(trace), piece => io.write_stdout(piece)) catch e {
+    return report_lost(e)
   }
 
   0
 }
+
+fn read_trace(path: Path?) -> Trace {
+  var reader = TraceReader.new()
+  io.reader_or_stdin(path).each_line(line => reader.add_line(line))
+  reader.finish()
+}
+
+fn report_lost(e: io.Error) -> u8 { io.report(1, "slack-bench: the report was lost: {e}") }

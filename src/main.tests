@@ -1,6 +1,6 @@
 // These tests run the real main on a simulated machine. Its clock stands still while the program
 // computes, so every timing is 0 here, and test/run.sh checks real ones.
-import server/scenarios { CommandResult, run_command }
+import server/scenarios { CommandResult, run_command, write_file }
 
 fn with_tool(scene: fn()) { scenarios.run(main, autostart: false, scene) }
 
@@ -81,6 +81,16 @@ table Mistake    | arguments: Str                             | message: Str {
   no_time_unit   | "--load loose --time 500"                  | "--time has to be a length of time, such as 250ms, 30s or 1h30m"
   time_no_timers | "--timers 0 --time 1ms"                    | "--timers must be 1 to 281474976710656"
   unknown_load   | "--load x"                                 | "--load has to be one of bursty, clustered, loose, patchy, uniform"
+  low_max_slack  | "--max-slack 49us"                         | "--min-slack is above --max-slack"
+  high_min_slack | "--min-slack 1001us"                       | "--min-slack is above --max-slack"
+  only_fires     | "--fires"                                  | "--fires needs --trace"
+  trace_load     | "--trace - --load loose"                   | "--load can't be used with --trace"
+  trace_timers   | "--timers 100000 --trace -"                | "--timers can't be used with --trace"
+  trace_span     | "--trace - --span 10s"                     | "--span can't be used with --trace"
+  trace_min      | "--trace - --min-slack 2ms"                | "--min-slack can't be used with --trace"
+  trace_max      | "--trace - --max-slack 1ns"                | "--max-slack can't be used with --trace"
+  trace_seed     | "--trace - --seed 1"                       | "--seed can't be used with --trace"
+  trace_no_time  | "--trace - --fires --time 0s"              | "--time must be above 0"
 }
 
 test "a wrong option is refused" with scenarios {
@@ -103,5 +113,145 @@ test "every option that takes a time accepts each time that the help suggests" w
     for time in suggested_times(run_command("--help").stdout) {
       expect run_command("--timers 1 --min-slack 0s --max-slack 1h {option} {time}").stderr == ""
     }
+  })
+}
+
+test "--fires lists each set in a file, whatever its lines end with" with scenarios {
+  expected = """
+    name deadline slack rounding tree
+    a 100 20 112 120
+    b 130 40 160 170
+    c 110 30 128 120
+    d 170 5 172 170
+    0x7f,#1 1000 0 1000 1000
+
+    """
+  with_tool(() => {
+    write_file(
+      "timers.txt",
+      "# at event name deadline slack\n0 set a 100 20\n0 set b 130 40\n\n5\tset\tc  110 30\n"
+        + "7 set d 170 5\r\n9 set 0x7f,#1 1000 0",
+    )
+    expect run_command("--trace timers.txt --fires") == CommandResult { stdout: expected }
+  })
+}
+
+const rearming = """
+  0 set early 100 20
+  0 cancel ghost
+  115 cancel early
+  115 set tie 250 10
+  256 cancel tie
+  300 set idle 500 30
+  400 set idle 600 50
+  700 set idle 900 0
+  700 set p 1020 10
+  700 set q 1015 6
+  1022 cancel p
+  1022 set r 1100 100
+  1022 set s 1170 40
+
+  """
+
+test "a cancel may be in time for one approach and too late for the other" with scenarios {
+  expected = """
+    name deadline slack rounding tree
+    early 100 20 112 canceled
+    tie 250 10 canceled canceled
+    idle 500 30 canceled canceled
+    idle 600 50 640 650
+    idle 900 0 900 900
+    p 1020 10 canceled 1021
+    q 1015 6 1016 1021
+    r 1100 100 1152 1200
+    s 1170 40 1184 1200
+
+    """
+  with_tool(() => {
+    expect run_command("--trace - --fires {each("", "--no-timing", "--time 1h")}", input: rearming)
+      == CommandResult { stdout: expected }
+  })
+}
+
+test "a group doesn't widen after a cancel, and is gone once it's empty" with scenarios {
+  input = """
+    0 set a 100 100
+    0 set b 140 10
+    1 cancel b
+    2 set c 160 20
+    3 set d 300 10
+    3 set e 330 10
+    4 cancel d
+    5 set f 305 30
+    18446744073709551600 set top 18446744073709551601 14
+
+    """
+  expected = """
+    name deadline slack rounding tree
+    a 100 100 128 150
+    b 140 10 canceled canceled
+    c 160 20 160 180
+    d 300 10 canceled canceled
+    e 330 10 336 335
+    f 305 30 320 335
+    top 18446744073709551601 14 18446744073709551608 18446744073709551615
+
+    """
+  with_tool(() => {
+    expect run_command("--trace - --fires", input: input) == CommandResult { stdout: expected }
+  })
+}
+
+test "a long list is written whole" with scenarios {
+  name = "n".repeat(1000)
+  input = List.filled_by(150, i => "0 set {name}{i} 00{i} 0\n").join("")
+  lines = List.filled_by(150, i => "{name}{i} {i} 0 {i} {i}\n").join("")
+  with_tool(() => {
+    expect run_command("--trace - --fires", input: input)
+      == CommandResult { stdout: "name deadline slack rounding tree\n{lines}" }
+  })
+}
+
+table BadTrace | input: Str                    | message: Str {
+  out_of_order | "# a bad trace\n10 set a 20 5\n\n9 cancel a\n11 stop a\n" | "line 4: AT is below the previous event's"
+  after_crlf   | "\r\n#\r\n0 set a 1\r\n"      | "line 3: a set has five fields: AT set NAME DEADLINE SLACK"
+  lone_cr      | "0 set a 1 1\r"               | "line 1: SLACK has to be decimal digits, up to 2^64 - 1"
+  empty        | ""                            | "the trace has no set"
+  only_cancels | "# 0 set a 1 1\n0 cancel a\n" | "the trace has no set"
+}
+
+test "a bad trace is refused" with scenarios {
+  bad = each(BadTrace.all)
+  with_tool(() => {
+    expect run_command("--trace - --fires", input: bad.input)
+      == CommandResult { exit_code: 2, stderr: "slack-bench: {bad.message}\n" }
+  })
+}
+
+test "a trace that can't be read is refused" with scenarios {
+  stderr = "slack-bench: the trace can't be read: \"missing.txt\": no such file or folder\n"
+  with_tool(() => {
+    expect run_command("--trace missing.txt") == CommandResult { exit_code: 2, stderr }
+  })
+}
+
+test "the shape's defaults are the ones that the help gives" with scenarios {
+  defaults = [
+    ("--timers", "100000"),
+    ("--span", "10s"),
+    ("--min-slack", "50µs"),
+    ("--max-slack", "1ms"),
+    ("--seed", "1"),
+  ]
+  with_tool(() => {
+    help = run_command("--help").stdout.lines()
+    for (option, value) in defaults {
+      expect help.any(
+        line => line.starts_with("  {option} ") and line.contains("({value} by default)")
+      )
+    }
+
+    expect run_command("--load bursty --no-timing").stdout.lines()[0]
+      == "100,000 timers over 10s, with 50µs to 1ms of slack (seed 1)"
   })
 }

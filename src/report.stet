@@ -3,7 +3,9 @@ import time { NanoDuration }
 import unicode
 import extra/timing
 import ./bench { Measurement, Timings }
+import ./fires { Fires }
 import ./loads { Shape }
+import ./trace { Trace }
 
 pub fn text(shape: Shape, measurements: [Measurement]) -> Text {
   var sections: List<Text> = ["{heading(shape)}\n", "Wakeups\n{wakeup_table(measurements)}"]
@@ -79,4 +81,27 @@ fn speed_ratio(timings: Timings) -> Text {
   }
 
   if is_clear { ratio } else { "not clear ({ratio})" }
+}
+
+const piece_size = 1 << 16
+
+// Lists what becomes of each timer. There may be millions, so it's written a piece at a time.
+pub fn list_fires<E>(trace: Trace, fires: Fires, write: fn([u8]) fails E) {
+  var piece = copy "name deadline slack rounding tree\n".bytes
+  for i, timer in trace.timers {
+    if piece.size >= piece_size {
+      write(piece)
+      piece.clear()
+    }
+
+    (rounding, tree) = (fire_time(fires.rounding[i]), fire_time(fires.tree[i]))
+    piece.extend(trace.name(i))
+    piece.extend(" {timer.deadline} {timer.slack} {rounding} {tree}\n")
+  }
+
+  write(piece)
+}
+
+fn fire_time(time: u64?) -> Text {
+  if time is some(ns) { "{ns}" } else { "canceled" }
 }
