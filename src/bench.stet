@@ -1,11 +1,13 @@
-// Runs both approaches on each load.
+// Runs both approaches on each load, or on a trace.
 import extra/timing
 import ./approach { Approach }
 import ./budget { Budget }
 import ./coalescing
+import ./fires { Fires }
 import ./layout { Layout, Wide, unpacked }
 import ./loads { Load, Loads, Shape }
 import ./timer { Timer, are_in_order }
+import ./trace { Trace }
 import ./wakeups
 
 // `unmerged` is what the timers would need if each fired at its soft deadline.
@@ -21,12 +23,12 @@ spec fn WakeupCounts.are_for(self, timers: [Timer]) -> Bool {
 pub data Timings { rounding: timing.Case, tree: timing.Case }
   where rounding.samples_ns.size == tree.samples_ns.size
 
-pub data Measurement { load: Load, wakeups: WakeupCounts, timings: Timings? }
+pub data Measurement { name: Text, wakeups: WakeupCounts, timings: Timings? }
 
 // There's a row for each chosen load, with the counts for that load's timers.
 spec fn are_rows_for<L: Layout>(rows: [Measurement], chosen: [Load], drawn: Loads<L>) -> Bool {
   rows.size == chosen.size and every i in 0..chosen.size {
-    rows[i].load == chosen[i] and rows[i].wakeups.are_for(drawn.timers(chosen[i]))
+    rows[i].name == chosen[i].name and rows[i].wakeups.are_for(drawn.timers(chosen[i]))
   }
 }
 
@@ -71,15 +73,15 @@ fn measure_load<L: Layout>(
   time_per_case: Duration?,
 ) -> Measurement {
   proved require counts.are_for(unpacked(layout, timers)) and timers.size <= L.max_index
-  claim result.load == load and result.wakeups.are_for(unpacked(layout, timers))
+  claim result.name == load.name and result.wakeups.are_for(unpacked(layout, timers))
 
   time = time_per_case else {
     tree = coalescing.schedule(layout, timers).wakeups
-    return Measurement { load, wakeups: WakeupCounts.of(counts, tree), timings: none }
+    return Measurement { name: load.name, wakeups: WakeupCounts.of(counts, tree), timings: none }
   }
 
   (timings, tree) = time_both(layout, timers, time)
-  Measurement { load, wakeups: WakeupCounts.of(counts, tree), timings }
+  Measurement { name: load.name, wakeups: WakeupCounts.of(counts, tree), timings }
 }
 
 fn WakeupCounts.of(counts: wakeups.Counts, tree: Size) -> WakeupCounts {
@@ -124,6 +126,20 @@ fn time_both<L: Layout>(layout: L, timers: [L.Packed], time_per_case: Duration) 
   })
 
   (timings, tree_wakeups)
+}
+
+pub fn measure_trace(trace: Trace) -> Measurement {
+  Measurement { name: "trace", wakeups: count_trace(trace), timings: none }
+}
+
+fn count_trace(trace: Trace) -> WakeupCounts {
+  times = Fires.of(trace)
+  WakeupCounts {
+    unmerged: fires.count_unmerged(trace),
+    rounding: fires.count_wakeups(times.rounding),
+    tree: fires.count_wakeups(times.tree),
+    fewest: fires.count_fewest(trace),
+  }
 }
 
 const max_rounds = 100

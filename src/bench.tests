@@ -30,8 +30,9 @@ test "with no timing, the tree is still counted, and the clock is never read" {
   shape = Shape { timers: 300, span, min_slack: 0, max_slack: span / 100, seed: 1 }
   untimed = measure(Load.all, shape, none)
   expect FineClock.nanos never called
-  for row in untimed {
-    fire_times = coalescing.schedule(Wide {}, loads.generate(Wide {}, row.load, shape)).fire_times
+  for at, row in untimed {
+    fire_times =
+      coalescing.schedule(Wide {}, loads.generate(Wide {}, Load.all[at], shape)).fire_times
     expect row.timings is none and row.wakeups.tree == Set.of(fire_times).size
   }
 }

@@ -1,10 +1,12 @@
 // What becomes of each of a trace's timers under each approach. The list and the counts both come
 // from here.
+import sorted/numbers
 import ./layout { Wide }
 import ./replay
 import ./rounding { is_coarsest }
-import ./timer { is_in_window }
+import ./timer { Timer, is_in_window }
 import ./trace { Trace, is_canceled_by }
+import ./wakeups { different }
 
 // Each timer's fire time, or none if it's canceled.
 pub data Fires { rounding: List<u64?>, tree: List<u64?> }
@@ -34,4 +36,34 @@ pub fn Fires.of(trace: Trace) -> Fires {
     rounding: trace.fire_times(rounding.fire_times(Wide {}, trace.timers)),
     tree: trace.fire_times(replay.due_times(Wide {}, trace.timers, trace.cancels)),
   }
+}
+
+// Only the timers that fire cause wakeups.
+pub spec fn wakeups_for(times: [u64?]) -> Int { different(times.filter_map(time => time)) }
+
+pub fn count_wakeups(times: [u64?]) -> Size {
+  claim result == wakeups_for(times)
+
+  var fired = times.filter_map(time => time)
+  numbers.sort_u64s(edit fired)
+  fired.dedup()
+  fired.size
+}
+
+// The wakeups if each timer were due at its soft deadline.
+pub fn count_unmerged(trace: Trace) -> Size {
+  count_wakeups(trace.fire_times(trace.timers.map(timer => timer.deadline)))
+}
+
+// The best schedule holds a timer back for any cancel that comes by the end of its window, so it
+// only has to serve the others.
+pub fn count_fewest(trace: Trace) -> Size {
+  held = trace.fire_times(trace.timers.map(timer => timer.latest()))
+  var timers = List<Timer>()
+  for i, timer in trace.timers {
+    if held[i] is not none { timers.push(timer) }
+  }
+
+  timers.sort_by(timer => timer.deadline)
+  wakeups.count(timers.size, i => timers[i], proof_only(timers)).fewest
 }

@@ -81,7 +81,7 @@ fn main() -> u8 {
 }
 
 // With no path, it reads standard input.
-fn run_trace(path: Path?, _options: Options) -> u8 {
+fn run_trace(path: Path?, options: Options) -> u8 {
   trace = read_trace(path) catch e {
     return match e {
       BadLine(bad) => io.report(2, "slack-bench: line {bad.number}: {bad.problem.message}")
@@ -91,11 +91,16 @@ fn run_trace(path: Path?, _options: Options) -> u8 {
 
   if trace.timers.is_empty() { return io.report(2, "slack-bench: the trace has no set") }
 
-  report.list_fires(trace, Fires.of(trace), piece => io.write_stdout(piece)) catch e {
-    return report_lost(e)
-  }
-
+  print_trace(trace, options) catch e { return report_lost(e) }
   0
+}
+
+fn print_trace(trace: Trace, options: Options) {
+  if options.fires {
+    report.list_fires(trace, Fires.of(trace), piece => io.write_stdout(piece))
+  } else {
+    io.write_stdout(report.trace_text(trace, bench.measure_trace(trace)))
+  }
 }
 
 fn read_trace(path: Path?) -> Trace {

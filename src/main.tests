@@ -202,6 +202,39 @@ test "a group doesn't widen after a cancel, and is gone once it's empty" with sc
   })
 }
 
+test "a trace's report counts the sets, and only the wakeups of timers that fire" with scenarios {
+  expected = """
+    9 timers from the trace
+
+    Wakeups
+    load   unmerged  rounding  tree  fewest  rounding/tree
+    trace         8         6     4       4           1.50
+
+    """
+  with_tool(() => {
+    expect run_command("--trace - --no-timing", input: rearming)
+      == CommandResult { stdout: expected }
+  })
+}
+
+test "there's no ratio if the tree has no wakeups" with scenarios {
+  (input, row) = each(
+    ("0 set a 10 5\n10 cancel a\n", "trace         0         0     0       0              -"),
+    ("0 set a 10 5\n13 cancel a\n", "trace         1         1     0       0              -"),
+  )
+  expected = """
+    1 timer from the trace
+
+    Wakeups
+    load   unmerged  rounding  tree  fewest  rounding/tree
+    {row}
+
+    """
+  with_tool(() => {
+    expect run_command("--trace - --no-timing", input: input) == CommandResult { stdout: expected }
+  })
+}
+
 test "a long list is written whole" with scenarios {
   name = "n".repeat(1000)
   input = List.filled_by(150, i => "0 set {name}{i} 00{i} 0\n").join("")
@@ -223,7 +256,7 @@ table BadTrace | input: Str                    | message: Str {
 test "a bad trace is refused" with scenarios {
   bad = each(BadTrace.all)
   with_tool(() => {
-    expect run_command("--trace - --fires", input: bad.input)
+    expect run_command("--trace - {each("", "--fires", "--no-timing")}", input: bad.input)
       == CommandResult { exit_code: 2, stderr: "slack-bench: {bad.message}\n" }
   })
 }

@@ -8,20 +8,31 @@ import ./loads { Shape }
 import ./trace { Trace }
 
 pub fn text(shape: Shape, measurements: [Measurement]) -> Text {
-  var sections: List<Text> = ["{heading(shape)}\n", "Wakeups\n{wakeup_table(measurements)}"]
+  with_tables(heading(shape), measurements, shape.timers)
+}
+
+pub fn trace_text(trace: Trace, measurement: Measurement) -> Text {
+  with_tables("{timer_count(trace.timers.size)} from the trace", [measurement], trace.timers.size)
+}
+
+fn with_tables(first_line: Str, measurements: [Measurement], timers: Int) -> Text {
+  var sections: List<Text> = ["{first_line}\n", "Wakeups\n{wakeup_table(measurements)}"]
   if measurements.any(measurement => measurement.timings is not none) {
-    sections.push("Nanoseconds per timer\n{timing_table(measurements, shape.timers)}")
+    sections.push("Nanoseconds per timer\n{timing_table(measurements, timers)}")
   }
 
   sections.join("\n")
 }
 
+fn timer_count(timers: Int) -> Text {
+  "{timers.with_commas()} {if timers == 1 { "timer" } else { "timers" }}"
+}
+
 fn heading(shape: Shape) -> Text {
-  timers = "{shape.timers.with_commas()} {if shape.timers == 1 { "timer" } else { "timers" }}"
   span = NanoDuration { ns: shape.span }
   (least, most) = (NanoDuration { ns: shape.min_slack }, NanoDuration { ns: shape.max_slack })
   slack = if least == most { "{least}" } else { "{least} to {most}" }
-  "{timers} over {span}, with {slack} of slack (seed {shape.seed})"
+  "{timer_count(shape.timers)} over {span}, with {slack} of slack (seed {shape.seed})"
 }
 
 fn wakeup_table(measurements: [Measurement]) -> Text {
@@ -29,12 +40,12 @@ fn wakeup_table(measurements: [Measurement]) -> Text {
   for measurement in measurements {
     counts = measurement.wakeups
     rows.push([
-      measurement.load.name,
+      measurement.name,
       counts.unmerged.with_commas(),
       counts.rounding.with_commas(),
       counts.tree.with_commas(),
       counts.fewest.with_commas(),
-      (F64(counts.rounding) / F64(counts.tree)).to_fixed(2),
+      if counts.tree == 0 { "-" } else { (F64(counts.rounding) / F64(counts.tree)).to_fixed(2) },
     ])
   }
 
@@ -46,7 +57,7 @@ fn timing_table(measurements: [Measurement], timers: Int) -> Text {
   for measurement in measurements {
     timings = measurement.timings else panic("every row is timed if any is")
     rows.push([
-      measurement.load.name,
+      measurement.name,
       time_per_timer(timings.rounding, timers),
       spread(timings.rounding),
       time_per_timer(timings.tree, timers),

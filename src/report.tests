@@ -3,7 +3,7 @@ import ./loads { Load }
 
 fn measured(load: Load, rounding_ns: List<F64>, tree_ns: List<F64>) -> Measurement {
   Measurement {
-    load,
+    name: load.name,
     wakeups: WakeupCounts { unmerged: 2000, rounding: 1500, tree: 1200, fewest: 1000 },
     timings: Timings {
       rounding: timing.Case { name: "rounding", samples_ns: rounding_ns },
