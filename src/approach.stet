@@ -2,8 +2,10 @@
 // be changed alone.
 import ./coalescing { follows_policy }
 import ./layout { Layout, unpacked }
+import ./replay
 import ./rounding
 import ./timer { Timer }
+import ./trace { Cancel, are_cancels_for }
 import ./wakeups { different, expiries }
 
 pub type Approach = rounding | tree
@@ -37,5 +39,31 @@ pub fn Approach.fire_times<L: Layout>(
       tree_wakeups = schedule.wakeups
       schedule.fire_times
     }
+  }
+}
+
+pub spec fn Approach.replays(self, timers: [Timer], cancels: [Cancel], due: [u64]) -> Bool {
+  match self {
+    :rounding => due == expiries(timers)
+    :tree => replay.follows_policy(timers, cancels, due)
+  }
+}
+
+// Gives each of a trace's timers the time that it's due. Rounding keeps nothing that a cancel would
+// change, so only the tree has work to do for one.
+pub fn Approach.due_times<L: Layout>(
+  self,
+  layout: L,
+  timers: [L.Packed],
+  cancels: [Cancel],
+) -> List<u64> {
+  proved require are_cancels_for(cancels, unpacked(layout, timers))
+  claim @replays(unpacked(layout, timers), cancels, result)
+  claim rounding.fire_times.calls.size == Int(self is :rounding)
+  claim replay.due_times.calls.size == Int(self is :tree)
+
+  match self {
+    :rounding => rounding.fire_times(layout, timers)
+    :tree => replay.due_times(layout, timers, cancels)
   }
 }

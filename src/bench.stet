@@ -4,7 +4,7 @@ import ./approach { Approach }
 import ./budget { Budget }
 import ./coalescing
 import ./fires { Fires }
-import ./layout { Layout, Wide, unpacked }
+import ./layout { Layout, Wide, holds, unpacked }
 import ./loads { Load, Loads, Shape }
 import ./timer { Timer, are_in_order }
 import ./trace { Trace }
@@ -128,8 +128,13 @@ fn time_both<L: Layout>(layout: L, timers: [L.Packed], time_per_case: Duration) 
   (timings, tree_wakeups)
 }
 
-pub fn measure_trace(trace: Trace) -> Measurement {
-  Measurement { name: "trace", wakeups: count_trace(trace), timings: none }
+// With no `time_per_case`, nothing is timed.
+pub fn measure_trace(trace: Trace, time_per_case: Duration?) -> Measurement {
+  Measurement {
+    name: "trace",
+    wakeups: count_trace(trace),
+    timings: time_per_case.map(time => time_trace(trace, time)),
+  }
 }
 
 fn count_trace(trace: Trace) -> WakeupCounts {
@@ -140,6 +145,20 @@ fn count_trace(trace: Trace) -> WakeupCounts {
     tree: fires.count_wakeups(times.tree),
     fewest: fires.count_fewest(trace),
   }
+}
+
+fn time_trace(trace: Trace, time_per_case: Duration) -> Timings {
+  narrow = trace.narrow_layout() else return time_trace_in(Wide {}, trace, time_per_case)
+  time_trace_in(narrow, trace, time_per_case)
+}
+
+fn time_trace_in<L: Layout>(layout: L, trace: Trace, time_per_case: Duration) -> Timings {
+  proved require every timer in trace.timers { holds(layout, timer) }
+
+  timers = trace.timers.map(timer => layout.pack(timer))
+  time_in_turns(timers, time_per_case, (approach, batch) => {
+    approach.due_times(layout, batch, trace.cancels)
+  })
 }
 
 const max_rounds = 100

@@ -99,7 +99,7 @@ fn print_trace(trace: Trace, options: Options) {
   if options.fires {
     report.list_fires(trace, Fires.of(trace), piece => io.write_stdout(piece))
   } else {
-    io.write_stdout(report.trace_text(trace, bench.measure_trace(trace)))
+    io.write_stdout(report.trace_text(trace, bench.measure_trace(trace, options.time_per_case())))
   }
 }
 

@@ -217,6 +217,25 @@ test "a trace's report counts the sets, and only the wakeups of timers that fire
   })
 }
 
+test "a trace is timed, in either layout" with scenarios {
+  expected = """
+    2 timers from the trace
+
+    Wakeups
+    load   unmerged  rounding  tree  fewest  rounding/tree
+    trace         1         1     1       1           1.00
+
+    Nanoseconds per timer
+    load   rounding  spread  tree  spread  rounding is
+    trace      0.00    0.0%  0.00    0.0%  too short to tell
+
+    """
+  input = "0 set a 10 5\n1 set a {each(u64(20), u64.max_value() - 5)} 5\n"
+  with_tool(() => {
+    expect run_command("--trace -", input: input) == CommandResult { stdout: expected }
+  })
+}
+
 test "there's no ratio if the tree has no wakeups" with scenarios {
   (input, row) = each(
     ("0 set a 10 5\n10 cancel a\n", "trace         0         0     0       0              -"),

@@ -1,4 +1,5 @@
 import ./bench { Timings, WakeupCounts }
+import ./helpers { trace_of }
 import ./loads { Load }
 
 fn measured(load: Load, rounding_ns: List<F64>, tree_ns: List<F64>) -> Measurement {
@@ -32,6 +33,13 @@ test "each figure is in its own column, and times are for one timer" {
     """
   expect text(shape, [measured(:bursty, steady, uneven), measured(:uniform, uneven, steady)])
     == expected
+}
+
+test "a trace's times are for one set, however many cancels it has" {
+  trace = trace_of("0 set a 9 9\n0 set a 9 9\n0 cancel a")
+  row = Measurement { ..measured(:loose, List.filled(9, 3.0), List.filled(9, 60.0)), name: "trace" }
+  expect trace_text(trace, row).lines().last()
+    == "trace      1.50    0.0%  30.00    0.0%  20.00x faster"
 }
 
 // The cells of a load's row of timings, from how long one timer took in each round.

@@ -1,4 +1,5 @@
 // The timers that an event loop set and canceled, in the order that it did so.
+import ./layout { Narrow, holds }
 import ./timer { Timer }
 
 // Timers are numbered in the order that they were set, and `sets_before` of them came before this.
@@ -75,6 +76,20 @@ pub fn Trace.fire_times(self, due: [u64]) -> List<u64?> {
   }
 
   times
+}
+
+pub fn Trace.narrow_layout(self) -> Narrow? {
+  claim if result is some(narrow) {
+    @timers.size <= Narrow.max_index and every timer in @timers { holds(narrow, timer) }
+  }
+
+  var max_deadline: u64 = 0, max_slack: u64 = 0
+  for timer in @timers {
+    max_deadline = max(max_deadline, timer.deadline)
+    max_slack = max(max_slack, timer.slack)
+  }
+
+  Narrow.fitting(@timers.size, max_deadline, max_slack)
 }
 
 pub fn Trace.name(self, timer: Size) -> [u8] {
