@@ -24,7 +24,7 @@ data Options {
   seed: u64?,                // the same seed gives the same timers (1 by default)
   time: Duration = 500ms,    // how long to time each approach on each load
   no_timing: Bool,           // only count the wakeups
-  trace: cli.FileOrDash?,    // replay this trace in place of the loads (- for standard input)
+  trace: cli.FileOrDash?,    // replay this trace in place of the loads
   fires: Bool,               // list the trace's fire times in place of the report
 }
   where trace is none or load.is_empty(), "--load can't be used with --trace",
