@@ -1,0 +1,70 @@
+#!/bin/sh
+# Replays traces of millions of lines through the built program, $PROGRAM.
+set -eu
+
+# Half a minute of a server's timeouts. Each event cancels or re-arms one of 20,000 connections.
+awk 'function below(n) { state = state * 48271 % 2147483647; return state % n }
+  BEGIN {
+    state = 1
+    for (i = 0; i < 2000000; i++) {
+      now += below(30000); name = "conn" below(20000)
+      if (below(5) == 0) { printf "%.0f cancel %s\n", now, name; continue }
+      deadline = now + below(1000000000)
+      printf "%.0f set %s %.0f %d\n", now, name, deadline, 50000 + below(950000)
+    }
+  }' > server
+
+# These counts are from a separate, plain model.
+"$PROGRAM" --trace server > report
+sed -n 1,5p report > counts
+diff - counts <<'END'
+1,600,375 timers from the trace
+
+Wakeups
+load   unmerged  rounding     tree  fewest  rounding/tree
+trace   524,191   142,763  145,419  89,083           0.98
+END
+
+# None of the timed work was optimized away, and each column has its own approach's time.
+awk 'NR == 9 { found = $1 == "trace" && $2 >= 0.05 && 2 * $2 < $4 } END { exit !found }' report ||
+  { echo "wrong timings:"; cat report; exit 1; }
+
+# The list has a line for each set, each fire time is in its window, and the wakeups agree.
+cat server | "$PROGRAM" --trace - --fires > fires
+listed=$(awk '
+  NR == 1 { next }
+  {
+    for (column = 4; column <= 5; column++) {
+      if ($column == "canceled") continue
+      if ($column < $2 || $column > $2 + $3) outside += 1
+      if (!seen[column, $column]++) wakeups[column] += 1
+    }
+  }
+  END { print NR - 1, outside + 0, wakeups[4], wakeups[5] }
+' fires)
+reported=$(tr -d , < report | awk 'NR == 1 { sets = $1 } NR == 5 { print sets, 0, $3, $4 }')
+[ "$listed" = "$reported" ] || { echo "--fires gives $listed, and the report $reported"; exit 1; }
+
+# This fills a large tree and empties it, and then re-arms a timer that spans all that it held. That
+# would take minutes if each search had to pass the empty leaves.
+awk 'BEGIN {
+  n = 1000000
+  for (i = 0; i < n; i++) printf "0 set t%d %d 1\n", i, 10 * i
+  for (i = 0; i < n; i++) printf "0 cancel t%.0f\n", i * 7919 % n
+  for (i = 0; i < n; i++) printf "0 set wide 1 %d\n", 10 * n
+}' > emptied
+timeout 60 "$PROGRAM" --trace emptied --no-timing > report
+diff - report <<'END'
+2,000,000 timers from the trace
+
+Wakeups
+load   unmerged  rounding  tree  fewest  rounding/tree
+trace         1         1     1       1           1.00
+END
+
+# A list that can't be written isn't taken for a bad trace.
+if [ -w /dev/full ]; then
+  code=0
+  echo "0 set a 1 1" | "$PROGRAM" --trace - --fires > /dev/full 2> error || code=$?
+  [ "$code" -eq 1 ] || { echo "a full disk gave exit code $code:"; cat error; exit 1; }
+fi
