@@ -5,7 +5,7 @@ import ./layout { Layout, unpacked }
 import ./replay
 import ./rounding
 import ./timer { Timer }
-import ./trace { Cancel, are_cancels_for }
+import ./trace { Cancel, are_cancels_for, outcomes }
 import ./wakeups { different, expiries }
 
 pub type Approach = rounding | tree
@@ -45,7 +45,7 @@ pub fn Approach.fire_times<L: Layout>(
 pub spec fn Approach.replays(self, timers: [Timer], cancels: [Cancel], due: [u64]) -> Bool {
   match self {
     :rounding => due == expiries(timers)
-    :tree => replay.follows_policy(timers, cancels, due)
+    :tree => replay.follows_policy(timers, cancels, outcomes(cancels, due))
   }
 }
 

@@ -3,11 +3,11 @@ import extra/timing
 import ./approach { Approach }
 import ./budget { Budget }
 import ./coalescing
-import ./fires { Fires }
+import ./fires { Fires, wakeups_for }
 import ./layout { Layout, Wide, holds, unpacked }
 import ./loads { Load, Loads, Shape }
 import ./timer { Timer, are_in_order }
-import ./trace { Trace }
+import ./trace { Cancel, Trace, are_cancels_for, outcomes }
 import ./wakeups
 
 // `unmerged` is what the timers would need if each fired at its soft deadline.
@@ -118,7 +118,7 @@ fn time_both<L: Layout>(layout: L, timers: [L.Packed], time_per_case: Duration) 
   proved require timers.size <= L.max_index
 
   var tree_wakeups: Size = 0
-  timings = time_in_turns(timers, time_per_case, (approach, batch) => {
+  timings = time_in_turns(timers, timers.size, time_per_case, (approach, batch) => {
     claim approach.gives(unpacked(layout, batch), result)
     claim Approach.fire_times.calls.size == 1
 
@@ -130,6 +130,14 @@ fn time_both<L: Layout>(layout: L, timers: [L.Packed], time_per_case: Duration) 
 
 // With no `time_per_case`, nothing is timed.
 pub fn measure_trace(trace: Trace, time_per_case: Duration?) -> Measurement {
+  claim result.wakeups.rounding == wakeups_for(Fires.of(trace).rounding)
+  claim result.wakeups.tree == wakeups_for(Fires.of(trace).tree)
+  claim result.wakeups.unmerged
+    == wakeups_for(outcomes(trace.cancels, wakeups.deadlines(trace.timers)))
+  claim fires.is_fewest(result.wakeups.fewest, trace)
+  claim result.wakeups.fewest
+    <= min(result.wakeups.unmerged, min(result.wakeups.rounding, result.wakeups.tree))
+
   Measurement {
     name: "trace",
     wakeups: count_trace(trace),
@@ -139,6 +147,7 @@ pub fn measure_trace(trace: Trace, time_per_case: Duration?) -> Measurement {
 
 fn count_trace(trace: Trace) -> WakeupCounts {
   times = Fires.of(trace)
+  prove fires.honors(outcomes(trace.cancels, wakeups.deadlines(trace.timers)), trace)
   WakeupCounts {
     unmerged: fires.count_unmerged(trace),
     rounding: fires.count_wakeups(times.rounding),
@@ -146,6 +155,10 @@ fn count_trace(trace: Trace) -> WakeupCounts {
     fewest: fires.count_fewest(trace),
   }
 }
+
+// A trace on its way through extra/timing, where only its type can say that the cancels still fit.
+type PackedTrace<L: Layout> { layout: L, timers: [L.Packed], cancels: [Cancel] }
+  claim are_cancels_for(@cancels, unpacked(@layout, @timers))
 
 fn time_trace(trace: Trace, time_per_case: Duration) -> Timings {
   narrow = trace.narrow_layout() else return time_trace_in(Wide {}, trace, time_per_case)
@@ -156,8 +169,13 @@ fn time_trace_in<L: Layout>(layout: L, trace: Trace, time_per_case: Duration) ->
   proved require every timer in trace.timers { holds(layout, timer) }
 
   timers = trace.timers.map(timer => layout.pack(timer))
-  time_in_turns(timers, time_per_case, (approach, batch) => {
-    approach.due_times(layout, batch, trace.cancels)
+  prove unpacked(layout, timers) == trace.timers
+  packed = PackedTrace<L> { layout, timers, cancels: trace.cancels }
+  time_in_turns(packed, timers.size, time_per_case, (approach, batch) => {
+    claim approach.replays(unpacked(batch.layout, batch.timers), batch.cancels, result)
+    claim Approach.due_times.calls.size == 1
+
+    approach.due_times(batch.layout, batch.timers, batch.cancels)
   })
 }
 
@@ -169,10 +187,11 @@ const min_turn = 100us
 
 // The two take turns in each round, so a busy moment on the machine slows both. They also stop
 // together, since one that went on alone would have the caches to itself.
-fn time_in_turns<T>(
-  timers: [T],
+fn time_in_turns<T: Copy>(
+  timers: T,
+  timer_count: Size,
   time_per_case: Duration,
-  fire_times: fn(Approach, [T]) -> List<u64>,
+  fire_times: fn(Approach, T) -> List<u64>,
 ) -> Timings {
   inputs = timing.inputs([timers])
   var budgets = Approach.all.map(_ => Budget.new(time_per_case))
@@ -186,7 +205,7 @@ fn time_in_turns<T>(
     for approach in Approach.all {
       budgets[Int(approach)].run_round(() => bench.time(approach.name, inputs, batch => {
         times = fire_times(approach, batch)
-        if times.size != timers.size { panic("a timed pass covers every timer") }
+        if times.size != timer_count { panic("a timed pass covers every timer") }
         times
       }))
     }

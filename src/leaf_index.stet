@@ -39,7 +39,7 @@ pub spec fn LeafIndex.is_valid(self) -> Bool {
 
   claim if result { are_apart(@leaf_spans()) }
 
-  @is_linked(no_split()) and @has_room() and @fence_count() == @spans.leaves.size - 1
+  @is_linked(no_split()) and @has_room() and @fence_count() <= @spans.leaves.size - 1
 }
 
 // Both times belong to the leaf, so a fence at `from` can move back to `to` and pass no other.
@@ -149,27 +149,72 @@ pub fn LeafIndex.remove_leaf(edit self, end: u64, leaf: ProofOnly<Size>) {
 
   claim never panics
 
-  fork = @fork_above(end) else return
-  edit branch = @branches[fork]
-  fence = branch.remove_child(branch.slot_for(end))
+  spec before = self
+  prove before.is_linked(no_split())
+  fork = @fork_above(end, leaf) else return
+  slot = @branches[fork].slot_for(end)
+  prove slot < @branches[fork].size
+    and @branches[fork].part(@spans.branches[fork], slot) == spans[leaf]
+  fence = @branches[fork].remove_child(slot)
+
+  spec to = if fence < end { spans[leaf].end } else { spans[leaf].start - 1 }
+  prove empties(spans[leaf], fence, to)
+  proof emptying_keeps_nested(@spans, leaf, fence, to)
+  proof removing_keeps_linked(
+    before.branches[fork],
+    @branches[fork],
+    @spans,
+    @spans.levels[fork],
+    @spans.branches[fork],
+    slot,
+    fence,
+    to,
+  )
+  prove every b in 0..@branches.size {
+    if b != fork {
+      before.branches[b].is_linked(
+        @spans.moved(fence, to),
+        @spans.levels[b],
+        @spans.branches[b].moved(fence, to),
+        no_split(),
+      )
+    }
+  } by {
+    emptying_keeps_linked(before, b, fork, leaf, fence, to)
+  }
+
+  @spans = proof_only(@spans.moved(fence, to))
+  prove @is_linked(no_split())
+  prove @is_valid()
 
   // A last child's times have gone to the leaf before it, which has to pass them on.
-  if fence < end { @move_fence(end, fence, proof_only(leaf)) }
+  if fence < end { @move_fence(end, fence, proof_only(before.leaf_for(fence))) }
 }
 
-// The lowest branch that leads to both the leaf that ends at `end` and some other. Returns none if
-// no leaf ends then.
-inline fn LeafIndex.fork_above(self, end: u64) -> Size? {
+// If `leaf` ends at `end`, returns the lowest branch that leads both to it and to some other leaf.
+inline fn LeafIndex.fork_above(self, end: u64, leaf: ProofOnly<Size>) -> Size? {
   proved require @is_linked(no_split())
+    and leaf < @spans.leaves.size
+    and @spans.leaves[leaf].has(end)
+  claim (result is not none) == (@spans.leaves[leaf].end == end)
+  claim if result is some(fork) { @is_fork_above(fork, end, 0, @spans.leaves[leaf]) }
   claim never panics
 
   var node = @root, fork = @root, is_fence = false
-  for _ in 0..@height {
+  spec var span = all_times()
+  for depth in 0..@height {
+    invariant @spans.get(@height - depth, node) == span and span.has(end)
+    invariant is_fence == (span.end == end)
+    invariant @spans.are_around(end, @height - depth + 1, span)
+    invariant span == all_times() or @is_fork_above(fork, end, @height - depth, span)
+
     branch = @branches[node]
     slot = branch.slot_for(end)
+    prove @spans.are_around(end, @height - depth, span)
     if branch.size > 1 { fork = node }
-    if slot < branch.size - 1 and branch.fences[slot] == end { is_fence = true }
+    if slot < branch.size - 1 { is_fence = branch.fences[slot] == end }
     node = branch.child(slot)
+    spec span = branch.part(span, slot)
   }
 
   if is_fence { fork } else { none }
@@ -204,7 +249,7 @@ pub simd fn LeafIndex.add_leaf(edit self, leaf: Split, earlier: ProofOnly<Size>)
 // Adds the later half of a node at this level to its parent, and returns that.
 inline fn LeafIndex.add_to_parent(edit self, level: Size, split: Split) -> Size {
   proved require @awaits(pending(level, split)) and level < @height
-  claim @is_linked(no_split()) and @fence_count() == @spans.leaves.size - 1
+  claim @is_linked(no_split()) and @fence_count() <= @spans.leaves.size - 1
   claim @spans == old @spans and @height == old @height
   claim result < @branches.size and @spans.levels[result] == level + 1
   claim every b in 0..@branches.size { b == result or @branches[b].size < branch_width - 1 }
@@ -231,7 +276,7 @@ inline fn LeafIndex.node_for(self, time: u64, level: Size, split: ProofOnly<Pend
 }
 
 fn LeafIndex.split_branch(edit self, at: Size) -> Split {
-  proved require @is_linked(no_split()) and @fence_count() == @spans.leaves.size - 1 <= L.max_index
+  proved require @is_linked(no_split()) and @fence_count() <= @spans.leaves.size - 1 <= L.max_index
   proved require at < @branches.size and @branches[at].size == branch_width - 1
   proved require every b in 0..@branches.size { b == at or @branches[b].size < branch_width - 1 }
   claim @awaits(pending((old @spans).levels[at], result))
@@ -309,6 +354,9 @@ fn Branch.add_child(edit self, slot: Size, split: Split) {
 // fence.
 fn Branch.remove_child(edit self, slot: Size) -> u64 {
   proved require slot < @size and 2 <= @size < branch_width
+  proved require every i in @size - 1..branch_width { @fences[i] == last_time }
+  claim result == (old @fences)[min(slot, old @size - 2)]
+  claim @is_without(old self, slot, min(slot, old @size - 2))
   claim never panics
 
   at = min(slot, @size - 2)

@@ -1,11 +1,13 @@
 // Runs the tree on timers that can be canceled. A generated load has no cancels, so it uses
 // `coalescing.schedule`, which doesn't pay for counting each group's timers.
+part proofs/replay
+
 import cpu/simd512
-import ./coalescing { batch_size, group_for, join_group, joined, lead }
-import ./layout { Layout, unpacked }
+import ./coalescing { are_guesses, batch_size, group_for, join_group, joined, lead }
+import ./layout { Layout, holds, unpacked }
 import ./span { Span, no_times }
 import ./timer { Timer, is_in_window }
-import ./trace { Cancel, are_cancels_for, is_canceled_by }
+import ./trace { Cancel, are_cancels_for, is_canceled_by, outcomes }
 import ./window_tree { WindowTree, first_leaf }
 
 // The policy, with no tree. It has each group's window, and the group that each timer is in, if it
@@ -44,16 +46,15 @@ spec fn policy_after(timers: [Timer], cancels: [Cancel], sets: Int, done: Int) -
   }
 }
 
-// Just the timers that left their groups are canceled by the time that they're due. Each of the
-// others is due at the end of its group's window.
-pub spec fn follows_policy(timers: [Timer], cancels: [Cancel], due: [u64]) -> Bool {
+// Each timer that's left in a group fires at the end of its window, and no other timer fires.
+pub spec fn follows_policy(timers: [Timer], cancels: [Cancel], fire_times: [u64?]) -> Bool {
   policy = policy_after(timers, cancels, timers.size, cancels.size)
-  due.size == timers.size == policy.memberships.size and every i in 0..timers.size {
+  fire_times.size == timers.size == policy.memberships.size and every i in 0..timers.size {
     match policy.memberships[i] {
-      some(group) => not is_canceled_by(cancels, i, due[i])
-        and policy.windows.get(group) is some(window)
-        and due[i] == window.end
-      none => is_canceled_by(cancels, i, due[i])
+      some(group) => policy.windows.get(group) is some(window)
+        and fire_times[i] is some(time)
+        and time == window.end
+      none => fire_times[i] is none
     }
   }
 }
@@ -68,7 +69,29 @@ type Replay<L: Layout> {
   done: Size = 0,                // how many of the cancels have happened
 }
 
-inline fn Replay.set(edit self, timer: Timer, leaf_guess: Size) {
+inline fn Replay.set(
+  edit self,
+  timer: Timer,
+  leaf_guess: Size,
+  timers: ProofOnly<List<Timer>>,
+  cancels: ProofOnly<List<Cancel>>,
+) {
+  proved require are_cancels_for(cancels, timers) and timers.size <= L.max_index
+  proved require @is_valid(timers, cancels) and @has_caught_up(cancels)
+  proved require timers.get(@timer_groups.size) == timer and holds(@tree.layout, timer)
+  proved require @tree.is_guess_for(leaf_guess, timer.deadline)
+  claim @is_valid(timers, cancels) and @tree.keeps_guesses(old @tree)
+  claim @timer_groups.size == old @timer_groups.size + 1
+  claim never panics
+
+  spec before = policy_after(timers, cancels, @timer_groups.size, @done)
+  spec after = before.after_set(timer)
+  prove policy_after(timers, cancels, @timer_groups.size + 1, @done) == after
+  prove before.memberships.count_of(some(@groups.size)) == 0
+  prove every k in 0..@done {
+    cancels[k].at <= timer.deadline and cancels[k].timer < @timer_groups.size
+  }
+
   number = join_group(edit @tree, timer, leaf_guess)
   @timer_groups.push(u64(number))
   if number == @groups.size {
@@ -79,20 +102,62 @@ inline fn Replay.set(edit self, timer: Timer, leaf_guess: Size) {
     group.end = min(group.end, timer.latest())
     group.members += 1
   }
+
+  prove are_counted(@groups, after)
+  prove are_placed(timers, cancels[..@done], @timer_groups, @groups, after.memberships)
 }
 
-inline fn Replay.cancel(edit self, cancel: Cancel) {
+inline fn Replay.cancel_next(edit self, cancels: [Cancel], timers: ProofOnly<List<Timer>>) {
+  proved require are_cancels_for(cancels, timers) and @is_valid(timers, cancels)
+  proved require @done < cancels.size and cancels[@done].sets_before == @timer_groups.size
+  claim @is_valid(timers, cancels) and @tree.keeps_guesses(old @tree)
+  claim @done == old @done + 1 and @timer_groups == old @timer_groups
+  claim never panics
+
+  cancel = cancels[@done]
+  number = Int(@timer_groups[cancel.timer])
+  spec before = policy_after(timers, cancels, @timer_groups.size, @done)
+  spec after = before.after_cancel(cancel)
+  prove policy_after(timers, cancels, @timer_groups.size, @done + 1) == after
+  prove before.memberships[cancel.timer] == some(number)
+  prove @groups[number].members > 0
+  prove cancels[..@done + 1] == cancels[..@done] + [cancel]
   @done += 1
-  edit group = @groups[Int(@timer_groups[cancel.timer])]
-  if group.end < cancel.at { return }
+  edit group = @groups[number]
+  if group.end < cancel.at {
+    prove after == before
+    prove are_placed(timers, cancels[..@done], @timer_groups, @groups, after.memberships)
+    return
+  }
+
   group.members -= 1
-  if group.members == 0 { @tree.remove(@tree.first_reaching(group.start, first_leaf)) }
+  prove after.memberships == before.memberships.with_item_at(cancel.timer, none)
+  proof one_fewer(before.memberships, cancel.timer, number)
+  prove after.memberships.has(some(number)) == (group.members > 0)
+  if group.members == 0 {
+    place = @tree.first_reaching(group.start, first_leaf)
+    prove @tree.group_at(place) == number
+    @tree.remove(place)
+  }
+
+  prove are_counted(@groups, after)
+  prove are_placed(timers, cancels[..@done], @timer_groups, @groups, after.memberships)
 }
 
 // Does the cancels that come before the next set.
-inline fn Replay.catch_up(edit self, cancels: [Cancel]) {
+inline fn Replay.catch_up(edit self, cancels: [Cancel], timers: ProofOnly<List<Timer>>) {
+  proved require are_cancels_for(cancels, timers) and @is_valid(timers, cancels)
+  claim @is_valid(timers, cancels) and @has_caught_up(cancels) and @tree.keeps_guesses(old @tree)
+  claim @timer_groups == old @timer_groups
+  claim never panics
+  claim terminates
+
   while @done < cancels.size and cancels[@done].sets_before == @timer_groups.size {
-    @cancel(cancels[@done])
+    invariant @is_valid(timers, cancels) and @tree.keeps_guesses(old @tree)
+    invariant @timer_groups == old @timer_groups
+    decreases cancels.size - @done
+
+    @cancel_next(cancels, timers)
   }
 }
 
@@ -102,28 +167,46 @@ pub simd fn due_times<L: Layout>(layout: L, timers: [L.Packed], cancels: [Cancel
   proved require are_cancels_for(cancels, unpacked(layout, timers))
   claim result.size == timers.size
   claim every i in 0..timers.size { is_in_window(layout.unpack(timers[i]), result[i]) }
-  claim follows_policy(unpacked(layout, timers), cancels, result)
+  claim follows_policy(unpacked(layout, timers), cancels, outcomes(cancels, result))
+  claim never panics
+  claim terminates
 
   simd512.enable()
+  spec all = unpacked(layout, timers)
   var replay = Replay<L> { tree: WindowTree.new(layout) }
   replay.timer_groups.reserve(timers.size)
 
   // It reads ahead just as `coalescing.schedule` does, so that their timings can be compared.
   var guesses: [Size; batch_size + lead] = [first_leaf; batch_size + lead]
   for start in 0..timers.size by batch_size {
+    invariant replay.is_valid(all, cancels) and replay.has_caught_up(cancels)
+    invariant replay.tree.layout == layout and replay.timer_groups.size == start
+    invariant are_guesses(replay.tree, all, start, guesses[..lead])
+
     rest = timers[start..]
     ahead = rest[min(lead, rest.size)..].first_items(batch_size)
     replay.tree.find_leaves(ahead, edit guesses[lead..lead + ahead.size])
     for i, timer in rest.first_items(batch_size) {
+      invariant replay.is_valid(all, cancels) and replay.has_caught_up(cancels)
+      invariant replay.tree.layout == layout and replay.timer_groups.size == start + i
+      invariant are_guesses(replay.tree, all, start, guesses)
+
       replay.tree.prefetch(guesses[i + lead])
-      replay.set(layout.unpack(timer), guesses[i])
-      replay.catch_up(cancels)
+      replay.set(layout.unpack(timer), guesses[i], proof_only(all), proof_only(cancels))
+      replay.catch_up(cancels, proof_only(all))
     }
 
     guesses.copy_items(batch_size, 0, lead)
   }
 
-  var times = take replay.timer_groups
-  for edit time in times { time = replay.groups[Int(time)].end }
+  prove replay.timer_groups.size == timers.size and replay.done == cancels.size
+  spec policy = policy_after(all, cancels, all.size, cancels.size)
+  prove are_counted(replay.groups, policy)
+  prove are_placed(all, cancels, replay.timer_groups, replay.groups, policy.memberships)
+  Replay { groups, timer_groups, .. } = take replay
+  var times = timer_groups
+  spec numbers = times
+  for edit time in times { time = groups[Int(time)].end }
+  proof ends_follow_policy(all, cancels, numbers, groups, times)
   times
 }

@@ -10,7 +10,9 @@ pub spec fn Span.has(self, time: Int) -> Bool { @start <= time <= @end }
 
 pub spec fn Span.contains(self, other: Span) -> Bool { @start <= other.start and other.end <= @end }
 
-pub spec fn Span.overlaps(self, other: Span) -> Bool { @start <= other.end and other.start <= @end }
+pub spec fn Span.overlaps(self, other: Span) -> Bool {
+  @start <= other.end and other.start <= @end and not @is_empty() and not other.is_empty()
+}
 
 pub spec fn Span.overlap(self, other: Span) -> Span {
   Span { start: max(@start, other.start), end: min(@end, other.end) }
@@ -28,9 +30,9 @@ pub spec fn Span.moved(self, from: Int, to: Int) -> Span {
   }
 }
 
-// No span is empty, and no two overlap.
+// No two spans overlap. An empty one ends just before it starts, so moving a cut keeps it empty.
 pub spec fn are_apart(spans: [Span]) -> Bool {
-  every a in 0..spans.size {
-    every b in 0..spans.size { spans[a].overlaps(spans[b]) == (a == b) }
+  (every a in 0..spans.size { spans[a].start <= spans[a].end + 1 }) and every a in 0..spans.size {
+    every b in 0..spans.size { a == b or not spans[a].overlaps(spans[b]) }
   }
 }

@@ -62,13 +62,20 @@ pub fn Trace.cancel(edit self, timer: Size) {
   @cancels.push(Cancel { timer, at: @now, sets_before: @timers.size })
 }
 
-// Takes the time that each timer is due to fire, and leaves none for those that are canceled by
-// then.
+// Each timer fires when it's due, unless it's canceled by then.
+pub spec fn outcomes(cancels: [Cancel], due: [u64]) -> [u64?] {
+  claim result.size == due.size and every i in 0..due.size {
+    result[i] == if is_canceled_by(cancels, i, due[i]) { none } else { some(due[i]) }
+  }
+
+  range_list(0, due.size)
+    .map(i => if is_canceled_by(cancels, i, due[i]) { none } else { some(due[i]) })
+}
+
+// Takes the time that each timer is due, and leaves none for those that are canceled by then.
 pub fn Trace.fire_times(self, due: [u64]) -> List<u64?> {
   require due.size == @timers.size
-  claim result.size == due.size and every i in 0..due.size {
-    result[i] == if is_canceled_by(@cancels, i, due[i]) { none } else { some(due[i]) }
-  }
+  claim result == outcomes(@cancels, due)
 
   var times = due.map(time => some(time))
   for cancel in @cancels {
@@ -84,7 +91,11 @@ pub fn Trace.narrow_layout(self) -> Narrow? {
   }
 
   var max_deadline: u64 = 0, max_slack: u64 = 0
-  for timer in @timers {
+  for at, timer in @timers {
+    invariant every i in 0..at {
+      @timers[i].deadline <= max_deadline and @timers[i].slack <= max_slack
+    }
+
     max_deadline = max(max_deadline, timer.deadline)
     max_slack = max(max_slack, timer.slack)
   }

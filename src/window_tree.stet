@@ -37,7 +37,7 @@ pub type WindowTree<L: Layout> {
 pub spec fn WindowTree.is_valid(self) -> Bool {
   opaque
 
-  claim if result { are_apart(@windows) }
+  claim if result { are_apart(@windows) and @is_guess_for(first_leaf, 0) }
 
   @is_in_order() and @has_each_group_once() and @has_room() and @leaves.size <= @group_count + 1
 }
@@ -196,20 +196,27 @@ pub inline fn WindowTree.remove(edit self, place: Place) {
   edit leaf = @leaves[place.leaf]
   end = @layout.unpack(leaf.windows[place.slot]).latest()
   @windows = proof_only(@windows.with_item_at(leaf.group(place.slot), no_times()))
-  leaf.remove(place.slot)
+  @places = proof_only(@places.map(other => other.after_remove(place)))
+  leaf.remove(@layout, place.slot)
+  prove @has_each_group_once() and @has_room()
   if leaf.size == 0 {
     @index.remove_leaf(end, proof_only(place.leaf))
   } else if place.slot == leaf.size {
     last = @layout.unpack(leaf.windows[place.slot - 1])
     @index.move_fence(end, last.latest(), proof_only(place.leaf))
   }
+
+  prove @leaves[place.leaf].fills(@layout, @index.leaf_spans()[place.leaf])
+  prove @is_in_order()
 }
 
-// The end of each group's window.
+// The end of each group's window, unless it was removed.
 pub inline fn WindowTree.ends(self) -> List<u64> {
   proved require @is_valid()
-  claim result.size == @windows.size
-    and every group in 0..result.size { result[group] == @windows[group].end }
+  claim result.size == @windows.size and every group in 0..result.size {
+    @windows[group].is_empty() or result[group] == @windows[group].end
+  }
+
   claim never panics
 
   prove @has_each_group_once()
@@ -218,7 +225,7 @@ pub inline fn WindowTree.ends(self) -> List<u64> {
     for slot in 0..Int(leaf.size) {
       invariant ends.size == @group_count and every group in 0..ends.size {
         if @places[group].leaf < at or (@places[group].leaf == at and @places[group].slot < slot) {
-          ends[group] == @windows[group].end
+          @windows[group].is_empty() or ends[group] == @windows[group].end
         }
       }
 
@@ -270,8 +277,15 @@ inline fn Leaf.insert(edit self, layout: L, at: Size, window: Timer, group: Size
   @size += 1
 }
 
-inline fn Leaf.remove(edit self, at: Size) {
-  proved require at < @size < leaf_width
+inline fn Leaf.remove(edit self, layout: L, at: Size) {
+  proved require at < @size and @is_sorted(layout)
+  claim @size == old @size - 1 and @is_sorted(layout)
+  claim every slot in 0..@size {
+    was = if slot < at { slot } else { slot + 1 }
+    @window(layout, slot) == (old self).window(layout, was)
+      and @group(slot) == (old self).group(was)
+  }
+
   claim never panics
 
   remove_at(edit @windows, @size, at, L.padding())

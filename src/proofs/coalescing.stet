@@ -8,6 +8,7 @@ spec fn have_joined(timers: [Timer], groups: [u64], windows: [Span]) -> Bool {
 
   windows.size <= groups.size <= timers.size
     and windows == windows_after(timers, groups.size)
+    and (every group in 0..windows.size { not windows[group].is_empty() })
     and (every i in 0..groups.size {
       groups[i] == group_of(timers, i)
         and groups[i] < windows.size

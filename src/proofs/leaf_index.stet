@@ -1,5 +1,5 @@
 // What makes an index valid. Each node is given the span of times that lead to it, so that the
-// rules only have to relate a branch to its own children.
+// rules only have to relate a branch to its own children. A removed node's span is empty.
 part of leaf_index
 
 // The span of each leaf, and the span and level of each branch.
@@ -18,7 +18,7 @@ spec fn Spans.leads_to(self, time: Int, level: Int, node: Int) -> Bool {
 spec fn Spans.are_nested(self) -> Bool {
   @levels.size == @branches.size
     and are_apart(@leaves)
-    and (every b in 0..@branches.size { @branches[b].start <= @branches[b].end })
+    and (every b in 0..@branches.size { @branches[b].start <= @branches[b].end + 1 })
     and (every a in 0..@branches.size {
       every b in 0..@branches.size {
         a == b or @levels[a] != @levels[b] or not @branches[a].overlaps(@branches[b])
@@ -78,7 +78,7 @@ spec fn Spans.is_link(self, level: Int, node: Int, span: Span, split: Pending) -
 
 // The fences cut the span into a part for each child, and padding follows them.
 spec fn Branch.divides(self, span: Span) -> Bool {
-  2 <= @size < branch_width
+  1 <= @size < branch_width
     and (every i in 0..@size - 1 { span.start <= @fences[i] < span.end })
     and (every j in 0..@size - 1 {
       every i in 0..j { @fences[i] < @fences[j] }
@@ -114,19 +114,20 @@ spec fn LeafIndex.is_linked(self, split: Pending) -> Bool {
     })
 }
 
-// Each branch has a fence, so this count shows that there are fewer branches than leaves.
-spec fn LeafIndex.fence_count(self) -> Int { @branches.sum(branch => branch.size - 1) }
+// Each branch has had a fence, so counting at least one for each shows that there are fewer
+// branches than leaves.
+spec fn LeafIndex.fence_count(self) -> Int { @branches.sum(branch => max(branch.size - 1, 1)) }
 
 spec fn LeafIndex.has_room(self) -> Bool {
   every b in 0..@branches.size { @branches[b].size < branch_width - 1 }
 }
 
-// No branch is full, and there's a fence between each two leaves but for the halves of the split.
+// No branch is full, and the split's own fence hasn't been counted.
 spec fn LeafIndex.awaits(self, split: Pending) -> Bool {
   @is_linked(split)
     and @has_room()
     and 0 <= split.level <= @height
-    and @fence_count() == @spans.leaves.size - 2
+    and @fence_count() <= @spans.leaves.size - 2
     and @spans.leaves.size - 1 <= L.max_index
     and split.node <= L.max_index
 }
@@ -164,4 +165,128 @@ proof fn moving_keeps_linked<L: Layout>(
 
   // No other fence is passed on the way, since each is the end of a child's span.
   prove every i in 0..before.size - 1 { not (to <= before.fences[i] < from) }
+}
+
+// Each branch from this level up that `time` leads to has all of the span.
+spec fn Spans.are_around(self, time: Int, level: Int, span: Span) -> Bool {
+  every b in 0..@branches.size {
+    if @levels.get(b) is some(own) and own >= level and @branches[b].has(time) {
+      @branches[b].contains(span)
+    }
+  }
+}
+
+// On the way from the root to the node that has this level and span, `fork` is the last branch with
+// more than one child.
+spec fn LeafIndex.is_fork_above(self, fork: Int, time: Int, level: Int, span: Span) -> Bool {
+  0 <= fork < @branches.size == @spans.branches.size
+    and @spans.levels.size == @branches.size
+    and 2 <= @branches[fork].size < branch_width
+    and @spans.levels[fork] > level
+    and @spans.branches[fork].has(time)
+    and @spans.are_around(time, @spans.levels[fork], @spans.branches[fork])
+    and (every slot in 0..@branches[fork].size {
+      share = @branches[fork].part(@spans.branches[fork], slot)
+      if share.has(time) { share == span }
+    })
+    and every b in 0..@branches.size {
+      if level < @spans.levels[b] < @spans.levels[fork] and @spans.branches[b].has(time) {
+        @branches[b].size == 1 and @spans.branches[b] == span
+      }
+    }
+}
+
+// Moving the cut at one end of the leaf to its other end leaves it no times.
+spec fn empties(leaf: Span, from: Int, to: Int) -> Bool {
+  not leaf.is_empty()
+    and ((from == leaf.end and to == leaf.start - 1) or (from == leaf.start - 1 and to == leaf.end))
+}
+
+proof fn emptying_keeps_nested(spans: Spans, leaf: Int, from: Int, to: Int) {
+  require spans.are_nested(), 0 <= leaf < spans.leaves.size, empties(spans.leaves[leaf], from, to)
+  claim spans.moved(from, to).are_nested()
+}
+
+// The fork has the only fence at `from`, so no other branch has to change.
+proof fn emptying_keeps_linked<L: Layout>(
+  index: LeafIndex<L>,
+  at: Int,
+  fork: Int,
+  leaf: Int,
+  from: Int,
+  to: Int,
+) {
+  spec spans = index.spans
+
+  require index.is_linked(no_split()), 0 <= at < spans.branches.size, at != fork
+  require 0 <= leaf < spans.leaves.size, empties(spans.leaves[leaf], from, to)
+  require index.is_fork_above(fork, spans.leaves[leaf].end, 0, spans.leaves[leaf])
+  require spans.branches[fork].has(from), spans.branches[fork].has(from + 1)
+
+  claim index.branches[at].is_linked(
+    spans.moved(from, to),
+    spans.levels[at],
+    spans.branches[at].moved(from, to),
+    no_split(),
+  )
+
+  spec branch = index.branches[at]
+  prove branch.is_linked(spans, spans.levels[at], spans.branches[at], no_split())
+  prove every i in 0..branch.size - 1 { branch.fences[i] != from } by {
+    prove spans.is_link(
+      spans.levels[at] - 1,
+      L.unpack_index(branch.children[i]),
+      branch.part(spans.branches[at], i),
+      no_split(),
+    )
+    prove spans.is_link(
+      spans.levels[at] - 1,
+      L.unpack_index(branch.children[i + 1]),
+      branch.part(spans.branches[at], i + 1),
+      no_split(),
+    )
+  }
+
+  prove branch.divides(spans.branches[at].moved(from, to))
+  prove every slot in 0..branch.size {
+    branch.part(spans.branches[at].moved(from, to), slot)
+      == branch.part(spans.branches[at], slot).moved(from, to)
+  }
+}
+
+// It's the branch that it was before, but for the child at `slot` and the fence at `at`.
+spec fn Branch.is_without(self, before: Branch<L>, slot: Int, at: Int) -> Bool {
+  @size == before.size - 1
+    and before.size < branch_width
+    and (every i in 0..@size {
+      identical(@children[i], before.children[if i < slot { i } else { i + 1 }])
+    })
+    and (every i in 0..@size - 1 {
+      @fences[i] == before.fences[if i < at { i } else { i + 1 }]
+    })
+    and every i in 0..branch_width { i < @size - 1 or @fences[i] == last_time }
+}
+
+proof fn removing_keeps_linked<L: Layout>(
+  before: Branch<L>,
+  after: Branch<L>,
+  spans: Spans,
+  level: Int,
+  span: Span,
+  slot: Int,
+  from: Int,
+  to: Int,
+) {
+  require level >= 1, before.is_linked(spans, level, span, no_split())
+  require before.size >= 2, 0 <= slot < before.size
+  require after.is_without(before, slot, min(slot, before.size - 2))
+  require from == before.fences[min(slot, before.size - 2)],
+    empties(before.part(span, slot), from, to)
+  claim after.is_linked(spans.moved(from, to), level, span.moved(from, to), no_split())
+
+  prove span.moved(from, to) == span
+  prove after.divides(span)
+  prove every i in 0..after.size {
+    after.part(span, i) == before.part(span, if i < slot { i } else { i + 1 }).moved(from, to)
+  }
 }

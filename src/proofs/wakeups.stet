@@ -106,7 +106,7 @@ proof fn one_wakeup_for_each(leaders: [Timer], times: [u64]) {
   pigeonhole(leaders, leader => time_for(leader, times), times)
 }
 
-spec fn time_for(timer: Timer, times: [u64]) -> u64 {
+pub spec fn time_for(timer: Timer, times: [u64]) -> u64 {
   claim if (any time in times { is_in_window(timer, time) }) {
     times.has(result) and is_in_window(timer, result)
   }

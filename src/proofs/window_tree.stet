@@ -21,11 +21,14 @@ spec fn Leaf.is_sorted(self, layout: L) -> Bool {
     and (every slot in @size..leaf_width { @window(layout, slot).end >= layout.max_deadline() })
 }
 
-// Its windows are inside the span. Unless it's the last leaf, the span ends with its last window.
+// Its windows are inside the span. Unless it's the last leaf or has been removed, the span ends
+// with its last window.
 spec fn Leaf.fills(self, layout: L, span: Span) -> Bool {
   @is_sorted(layout)
     and (every slot in 0..@size { span.contains(@window(layout, slot)) })
-    and (span.end == all_times().end or (@size > 0 and @window(layout, @size - 1).end == span.end))
+    and (span.end == all_times().end
+      or span.is_empty()
+      or (@size > 0 and @window(layout, @size - 1).end == span.end))
 }
 
 // Of the first `seen` slots, just the first `count` end before `time`.
@@ -53,9 +56,10 @@ spec fn WindowTree.has_each_group_once(self) -> Bool {
     and @places.size == @group_count <= L.max_index
     and (every group in 0..@group_count {
       place = @places[group]
-      0 <= place.leaf < @leaves.size
-        and 0 <= place.slot < @leaves[place.leaf].size
-        and @leaves[place.leaf].group(place.slot) == group
+      @windows[group] == no_times()
+        or (0 <= place.leaf < @leaves.size
+          and 0 <= place.slot < @leaves[place.leaf].size
+          and @leaves[place.leaf].group(place.slot) == group)
     })
     and (every leaf in 0..@leaves.size {
       @leaves[leaf].size < leaf_width and every slot in 0..@leaves[leaf].size {
@@ -78,6 +82,14 @@ spec data Position { leaf: Int, slot: Int }
 spec fn Position.after_insert(self, at: Place) -> Position {
   if @leaf == at.leaf and @slot >= at.slot {
     Position { leaf: @leaf, slot: @slot + 1 }
+  } else {
+    self
+  }
+}
+
+spec fn Position.after_remove(self, at: Place) -> Position {
+  if @leaf == at.leaf and @slot > at.slot {
+    Position { leaf: @leaf, slot: @slot - 1 }
   } else {
     self
   }
