@@ -13,7 +13,8 @@ import ./wakeups
 // `unmerged` is what the timers would need if each fired at its soft deadline.
 pub data WakeupCounts { unmerged: Size, rounding: Size, tree: Size, fewest: Size }
 
-// This leaves out the tree's count, which comes by way of extra/timing, where no proof can follow.
+// This leaves out the tree's count, which a timed run gets by way of extra/timing, where no proof
+// can follow.
 spec fn WakeupCounts.are_for(self, timers: [Timer]) -> Bool {
   wakeups.Counts { unmerged: @unmerged, rounding: @rounding, fewest: @fewest }.are_for(timers)
 }

@@ -36,18 +36,23 @@ pub type Trace {
 }
   claim are_cancels_for(@cancels, @timers) and @has_cancel.size == @timers.size
   claim every cancel in @cancels { cancel.at <= @now and @has_cancel[cancel.timer] }
+  claim every i in 0..@timers.size {
+    if @has_cancel[i] { is_canceled_by(@cancels, i, @now) }
+  }
 
 pub fn Trace.new() -> Trace { Trace {} }
 
 // Moves on to the time of the next event.
 pub fn Trace.advance(edit self, at: u64) {
   require at >= @now
+  claim @now == at and @timers == old @timers and @cancels == old @cancels
 
   @now = at
 }
 
 pub fn Trace.set(edit self, name: [u8], timer: Timer) {
   require timer.deadline >= @now
+  claim @timers == old @timers + [timer] and @cancels == old @cancels
 
   @timers.push(timer)
   @has_cancel.push(false)
@@ -57,6 +62,12 @@ pub fn Trace.set(edit self, name: [u8], timer: Timer) {
 
 // Only a timer's first cancel is kept. If that one is too late, so are the rest.
 pub fn Trace.cancel(edit self, timer: Size) {
+  claim is_canceled_by(@cancels, timer, @now)
+  claim @timers == old @timers and (old @cancels).is_prefix_of(@cancels)
+  claim every cancel in @cancels[old @cancels.size..] {
+    cancel.timer == timer and cancel.at == @now
+  }
+
   if @has_cancel[timer] { return }
   @has_cancel[timer] = true
   @cancels.push(Cancel { timer, at: @now, sets_before: @timers.size })
