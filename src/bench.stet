@@ -170,6 +170,8 @@ fn time_trace_in<L: Layout>(layout: L, trace: Trace, time_per_case: Duration) ->
   proved require every timer in trace.timers { holds(layout, timer) }
 
   timers = trace.timers.map(timer => layout.pack(timer))
+
+  // Packing loses nothing, so the timed timers are the counted ones.
   prove unpacked(layout, timers) == trace.timers
   packed = PackedTrace<L> { layout, timers, cancels: trace.cancels }
   time_in_turns(packed, timers.size, time_per_case, (approach, batch) => {

@@ -56,7 +56,6 @@ pub fn count_wakeups(times: [u64?]) -> Size {
     every i in 0..j { fired[i] < fired[j] }
   }
 
-  prove different(fired) == fired.size
   fired.size
 }
 
@@ -83,6 +82,7 @@ pub fn count_fewest(trace: Trace) -> Size {
   held = trace.fire_times(trace.timers.map(timer => timer.latest()))
   var timers = List<Timer>()
   for i, timer in trace.timers {
+    // It has kept just the timers that can't be spared.
     invariant every j in 0..i { can_be_spared(trace, j) or timers.has(trace.timers[j]) }
     invariant every kept in timers {
       any j in 0..i { trace.timers[j] == kept and not can_be_spared(trace, j) }

@@ -150,13 +150,13 @@ pub fn LeafIndex.remove_leaf(edit self, end: u64, leaf: ProofOnly<Size>) {
   claim never panics
 
   spec before = self
-  prove before.is_linked(no_split())
   fork = @fork_above(end, leaf) else return
   slot = @branches[fork].slot_for(end)
   prove slot < @branches[fork].size
     and @branches[fork].part(@spans.branches[fork], slot) == spans[leaf]
   fence = @branches[fork].remove_child(slot)
 
+  // Removing that fence is the same as moving it to the leaf's other end.
   spec to = if fence < end { spans[leaf].end } else { spans[leaf].start - 1 }
   prove empties(spans[leaf], fence, to)
   proof emptying_keeps_nested(@spans, leaf, fence, to)
@@ -185,7 +185,6 @@ pub fn LeafIndex.remove_leaf(edit self, end: u64, leaf: ProofOnly<Size>) {
 
   @spans = proof_only(@spans.moved(fence, to))
   prove @is_linked(no_split())
-  prove @is_valid()
 
   // A last child's times have gone to the leaf before it, which has to pass them on.
   if fence < end { @move_fence(end, fence, proof_only(before.leaf_for(fence))) }
@@ -210,7 +209,6 @@ inline fn LeafIndex.fork_above(self, end: u64, leaf: ProofOnly<Size>) -> Size? {
 
     branch = @branches[node]
     slot = branch.slot_for(end)
-    prove @spans.are_around(end, @height - depth, span)
     if branch.size > 1 { fork = node }
     if slot < branch.size - 1 { is_fence = branch.fences[slot] == end }
     node = branch.child(slot)

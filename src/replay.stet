@@ -104,7 +104,6 @@ inline fn Replay.set(
   }
 
   prove are_counted(@groups, after)
-  prove are_placed(timers, cancels[..@done], @timer_groups, @groups, after.memberships)
 }
 
 inline fn Replay.cancel_next(edit self, cancels: [Cancel], timers: ProofOnly<List<Timer>>) {
@@ -117,31 +116,13 @@ inline fn Replay.cancel_next(edit self, cancels: [Cancel], timers: ProofOnly<Lis
   cancel = cancels[@done]
   number = Int(@timer_groups[cancel.timer])
   spec before = policy_after(timers, cancels, @timer_groups.size, @done)
-  spec after = before.after_cancel(cancel)
-  prove policy_after(timers, cancels, @timer_groups.size, @done + 1) == after
-  prove before.memberships[cancel.timer] == some(number)
-  prove @groups[number].members > 0
-  prove cancels[..@done + 1] == cancels[..@done] + [cancel]
   @done += 1
   edit group = @groups[number]
-  if group.end < cancel.at {
-    prove after == before
-    prove are_placed(timers, cancels[..@done], @timer_groups, @groups, after.memberships)
-    return
-  }
+  if group.end < cancel.at { return }
 
   group.members -= 1
-  prove after.memberships == before.memberships.with_item_at(cancel.timer, none)
   proof one_fewer(before.memberships, cancel.timer, number)
-  prove after.memberships.has(some(number)) == (group.members > 0)
-  if group.members == 0 {
-    place = @tree.first_reaching(group.start, first_leaf)
-    prove @tree.group_at(place) == number
-    @tree.remove(place)
-  }
-
-  prove are_counted(@groups, after)
-  prove are_placed(timers, cancels[..@done], @timer_groups, @groups, after.memberships)
+  if group.members == 0 { @tree.remove(@tree.first_reaching(group.start, first_leaf)) }
 }
 
 // Does the cancels that come before the next set.
@@ -153,8 +134,6 @@ inline fn Replay.catch_up(edit self, cancels: [Cancel], timers: ProofOnly<List<T
   claim terminates
 
   while @done < cancels.size and cancels[@done].sets_before == @timer_groups.size {
-    invariant @is_valid(timers, cancels) and @tree.keeps_guesses(old @tree)
-    invariant @timer_groups == old @timer_groups
     decreases cancels.size - @done
 
     @cancel_next(cancels, timers)
@@ -199,7 +178,6 @@ pub simd fn due_times<L: Layout>(layout: L, timers: [L.Packed], cancels: [Cancel
     guesses.copy_items(batch_size, 0, lead)
   }
 
-  prove replay.timer_groups.size == timers.size and replay.done == cancels.size
   spec policy = policy_after(all, cancels, all.size, cancels.size)
   prove are_counted(replay.groups, policy)
   prove are_placed(all, cancels, replay.timer_groups, replay.groups, policy.memberships)

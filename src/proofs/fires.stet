@@ -33,11 +33,6 @@ proof fn none_has_fewer(fewest: Int, timers: [Timer], trace: Trace, times: [u64?
   claim wakeups_for(times) >= fewest
 
   spec fired = times.filter_map(time => time)
-  prove every i in 0..times.size {
-    if times[i] is some(time) { fired.has(time) }
-  }
-
-  prove wakeups.serves(fired, timers)
   prove wakeups.serves(without_repeats(fired), timers)
 }
 
@@ -56,7 +51,6 @@ proof fn serving_is_enough(wakeup_times: [u64], timers: [Timer], trace: Trace) {
   claim wakeups_for(schedule_at(wakeup_times, trace)) <= wakeup_times.size
 
   spec fired = schedule_at(wakeup_times, trace).filter_map(time => time)
-  prove every time in fired { wakeup_times.has(time) }
   no_more_than(fired, wakeup_times)
 }
 

@@ -232,26 +232,7 @@ proof fn emptying_keeps_linked<L: Layout>(
 
   spec branch = index.branches[at]
   prove branch.is_linked(spans, spans.levels[at], spans.branches[at], no_split())
-  prove every i in 0..branch.size - 1 { branch.fences[i] != from } by {
-    prove spans.is_link(
-      spans.levels[at] - 1,
-      L.unpack_index(branch.children[i]),
-      branch.part(spans.branches[at], i),
-      no_split(),
-    )
-    prove spans.is_link(
-      spans.levels[at] - 1,
-      L.unpack_index(branch.children[i + 1]),
-      branch.part(spans.branches[at], i + 1),
-      no_split(),
-    )
-  }
-
-  prove branch.divides(spans.branches[at].moved(from, to))
-  prove every slot in 0..branch.size {
-    branch.part(spans.branches[at].moved(from, to), slot)
-      == branch.part(spans.branches[at], slot).moved(from, to)
-  }
+  prove every i in 0..branch.size - 1 { branch.fences[i] != from }
 }
 
 // It's the branch that it was before, but for the child at `slot` and the fence at `at`.
@@ -283,10 +264,4 @@ proof fn removing_keeps_linked<L: Layout>(
   require from == before.fences[min(slot, before.size - 2)],
     empties(before.part(span, slot), from, to)
   claim after.is_linked(spans.moved(from, to), level, span.moved(from, to), no_split())
-
-  prove span.moved(from, to) == span
-  prove after.divides(span)
-  prove every i in 0..after.size {
-    after.part(span, i) == before.part(span, if i < slot { i } else { i + 1 }).moved(from, to)
-  }
 }

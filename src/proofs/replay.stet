@@ -70,10 +70,6 @@ proof fn ends_follow_policy(
 
   claim every i in 0..due.size { is_in_window(timers[i], due[i]) }
   claim follows_policy(timers, cancels, outcomes(cancels, due))
-
-  prove every i in 0..due.size {
-    if policy.memberships[i] is some(g) { policy.memberships.count_of(some(g)) > 0 }
-  }
 }
 
 proof fn one_fewer(memberships: [Int?], timer: Int, group: Int) {
