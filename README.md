@@ -8,7 +8,8 @@ often. Each timer has a window, from its soft deadline in nanoseconds to that pl
 - **The tree** keeps a window for each group of timers, in a B+ tree. A new timer joins a group
   that it overlaps, whose window shrinks to the overlap, or else starts a group.
 
-The bench generates loads from bursty to uniform, counts each approach's wakeups, and times both.
+The bench generates loads from bursty to uniform, counts each approach's wakeups, and times both. It
+can also replay a trace of your own timers, with their cancels.
 
 ## Running it
 
@@ -58,6 +59,7 @@ on the machine.
 - `spread` only covers one run. The shorter `--time` is, the more a busy moment can shift a row.
 - A timer takes 8 bytes if the span's and the largest slack's bits add up to 64 at most, as for four
   hours and 1ms. Otherwise it takes 16, and both approaches are slower.
+- `--no-timing` skips the timing, and ends the report after the wakeups.
 - Each load has 100 bursts. They fill 0.1% of the span in `bursty`, 1% in `clustered`, 10% in
   `loose`, 50% in `patchy` and all of it in `uniform`.
 
@@ -71,6 +73,58 @@ Two million timers over 200s take about 3.5 seconds for all five loads, and 55 M
 timer, and is 10 to 26 times as fast as the tree. Ten million timers over 10s take about 7 seconds
 and 160 MB.
 
+## Replaying your own timers
+No generated timer is canceled, but a real event loop cancels or re-arms most of its own.
+`--trace FILE` replays yours in place of the loads, and `-` is standard input. Each line is an event:
+
+    AT set NAME DEADLINE SLACK
+    AT cancel NAME
+
+Spaces or tabs separate the fields, and lines end in LF or CRLF. Blank lines are skipped, and so are
+those whose first field starts with `#`. A name is any field. Numbers are nanoseconds in decimal
+digits, up to 2^64 - 1.
+
+    $ cat timers.txt
+    0 set early 100 20
+    115 cancel early
+    300 set idle 500 30
+    400 set idle 600 50
+    $ tmp/slack-bench --trace timers.txt --no-timing
+    3 timers from the trace
+
+    Wakeups
+    load   unmerged  rounding  tree  fewest  rounding/tree
+    trace         2         2     1       1           2.00
+    $ tmp/slack-bench --trace timers.txt --fires
+    name deadline slack rounding tree
+    early 100 20 112 canceled
+    idle 500 30 canceled canceled
+    idle 600 50 640 650
+
+- Events happen in the order of their lines. Those at time T come before any timer fires at T, and
+  timers that are left at the end still fire.
+- A cancel stops its name's latest timer, unless that has fired. So it may be in time for one
+  approach and too late for the other. Setting a name again cancels it first.
+- A canceled timer leaves its group in the tree, whose window doesn't widen again. A group with no
+  timers left is gone.
+- Only timers that fire cause wakeups, in `unmerged` too. For `fewest`, a schedule may hold a timer
+  back for a cancel that comes by the end of its window. `rounding/tree` is `-` if the tree has no
+  wakeups.
+- `--fires` times nothing, and lists each set's fire times in place of the report.
+- Timings are per set. They leave out reading the trace and looking up names. The tree's includes
+  its work on each timer's first cancel, and a count of each group's timers, so it's a little higher
+  than for a generated load even with no cancels. Rounding has no work to do for a cancel.
+- As with a load, nothing is timed for firing, so a group that has fired stays in the tree. A timer
+  takes 8 bytes if the latest deadline's and the largest slack's bits add up to 64 at most.
+
+A trace is refused, with exit code 2, if it can't be read, has no set, or has a bad line. The first
+such line is named. Beside having the form above, a line's AT can't be below the previous event's,
+its DEADLINE can't be before its AT, and its window has to end by 2^64 - 1. `--trace` can't be used
+with `--load`, `--timers`, `--span`, `--min-slack`, `--max-slack` or `--seed`.
+
+Five million lines of a server's timeouts take about 5 seconds and 360 MB. With a new name on every
+line, they take about 7 seconds and 500 MB.
+
 ## What's proved
 These are proved of the functions that the program runs, for timers of both sizes.
 
@@ -80,7 +134,7 @@ These are proved of the functions that the program runs, for timers of both size
 - The fast rounding gives the same expiry as the reference, which clears one bit at a time, and
   neither can panic.
 
-**The tree,** for any such timers, in any order:
+**The tree,** for any such timers, in any order, with no cancels:
 - Every timer gets a fire time inside its own window.
 - A timer joins the earliest group that it overlaps, or starts one if there's none, and each group
   fires at the end of its window. Reading ahead changes none of that.
@@ -99,14 +153,27 @@ These are proved of the functions that the program runs, for timers of both size
 - Some schedule fires them all inside their windows with `fewest` wakeups, and none has fewer.
 - Generating and counting them can't panic.
 
+**A trace,** for any sets and cancels, once each cancel has been matched with its timer:
+- Under either approach, a timer only fires inside its own window, and before any cancel for it. It
+  has one fire time or none, and only has none if a cancel came by the end of its window.
+- A rounded timer fires on the coarsest boundary in its window, unless it's canceled by then.
+- The tree keeps its policy. A timer leaves its group if it's canceled by the time that the group is
+  due, the window doesn't widen, and nothing joins a group with no timers left. The replay always
+  finishes, and can't panic, with the same limit on 8-byte timers.
+- `rounding` and `tree` are the number of different fire times that are worked out for `--fires`.
+  `unmerged` is the number of different deadlines among the timers that aren't canceled by theirs.
+- Some schedule has `fewest` wakeups, and none has fewer. The other three counts are never below it.
+
 **What's timed:** a pass for an approach runs that approach once and the other not at all, and
-gives that approach's fire time to every timer that it's passed.
+gives that approach's fire time to every timer that it's passed. For a trace, the tree's pass follows
+all the cancels that it's passed too.
 
 ### Where the proofs stop
-- They can't follow timers through extra/timing, so it's only tested that a load reaches the timed
-  passes unchanged. The `tree` count comes from those passes, and its way back to its row is only
-  tested too.
-- They start once the options are read, and end before the report is laid out.
+- They can't follow timers through extra/timing, so it's only tested that a load or a trace reaches
+  the timed passes unchanged. A generated load's `tree` count comes from those passes, or from one
+  untimed pass with `--no-timing`, and its way back to its row is only tested too.
+- They start once the options and any trace are read, and end before the report or the list is laid
+  out. So finding the timer that a name stands for is only tested.
 - They say nothing about speed, or running out of memory.
 
 ## What's checked on every run
@@ -119,10 +186,12 @@ gives that approach's fire time to every timer that it's passed.
 - That a timing is within 1% of what its passes take, on a fake clock that's slow to read.
 - That the approaches take turns on the same timers, and stop together after the right round.
 - That a row's ratio agrees with its two timings, on generated rounds and on real ones.
-- That the tree stays shallow and about half full.
+- That the tree stays shallow and about half full, if nothing is canceled.
+- Reading a trace, refusing a bad one, and the lines that `--fires` prints.
 - How much of the span the bursts fill, that every slack is used, and that a seed repeats its timers
   and another changes them.
 - The options, and that each count and timing reaches the right column of the report.
 
 The tree is also compared with a model that tries every group, and on larger loads with a sorted
-list. `fewest` is compared with a search of every schedule for small windows.
+list. On traces, it's compared with a model that fires each group as time passes it. `fewest` is
+compared with a search of every schedule for small windows, with cancels and without.
