@@ -74,8 +74,8 @@ timer, and is 10 to 26 times as fast as the tree. Ten million timers over 10s ta
 and 160 MB.
 
 ## Replaying your own timers
-No generated timer is canceled, but a real event loop cancels or re-arms most of its own.
-`--trace FILE` replays yours in place of the loads, and `-` is standard input. Each line is an event:
+No generated timer is canceled, but a real event loop cancels or re-arms most of its own. `--trace
+FILE` replays yours in place of the loads, and `-` is standard input. Each line is an event:
 
     AT set NAME DEADLINE SLACK
     AT cancel NAME
@@ -118,7 +118,7 @@ digits, up to 2^64 - 1.
   takes 8 bytes if the latest deadline's and the largest slack's bits add up to 64 at most.
 
 A trace is refused, with exit code 2, if it can't be read, has no set, or has a bad line. The first
-such line is named. Beside having the form above, a line's AT can't be below the previous event's,
+such line is named. Besides having the form above, a line's AT can't be below the previous event's,
 its DEADLINE can't be before its AT, and its window has to end by 2^64 - 1. `--trace` can't be used
 with `--load`, `--timers`, `--span`, `--min-slack`, `--max-slack` or `--seed`.
 
@@ -164,9 +164,9 @@ These are proved of the functions that the program runs, for timers of both size
   `unmerged` is the number of different deadlines among the timers that aren't canceled by theirs.
 - Some schedule has `fewest` wakeups, and none has fewer. The other three counts are never below it.
 
-**What's timed:** a pass for an approach runs that approach once and the other not at all, and
-gives that approach's fire time to every timer that it's passed. For a trace, the tree's pass follows
-all the cancels that it's passed too.
+**What's timed:** a pass for an approach runs that approach once and the other not at all, and gives
+that approach's fire time to every timer that it's passed. For a trace, the tree's pass follows all
+the cancels that it's passed too.
 
 ### Where the proofs stop
 - They can't follow timers through extra/timing, so it's only tested that a load or a trace reaches
