@@ -254,6 +254,85 @@ test "there's no ratio if the tree has no wakeups" with scenarios {
   })
 }
 
+const one_late = "0 set a 100 35\n110 set b 90 50\n200 set c 200 10\n"
+
+const two_late =
+  "0 set a 100 5\n110 set b 90 50\n110 set c 120 10\n130 set d 120 80\n130 set e 180 15\n"
+
+test "--fires lists a late timer's deadline and slack as they were given" with scenarios {
+  expected = """
+    name deadline slack rounding tree
+    a 100 35 128 135
+    b 90 50 128 135
+    c 200 10 208 210
+
+    """
+  with_tool(() => {
+    write_file("late.txt", one_late)
+    expect run_command("--trace late.txt --fires") == CommandResult { stdout: expected }
+  })
+}
+
+test "a late timer can join a group that's due as it's set, but not one that has fired"
+    with scenarios {
+  expected = """
+    name deadline slack rounding tree
+    a 100 5 104 105
+    b 90 50 128 130
+    c 120 10 128 130
+    d 120 80 192 130
+    e 180 15 192 195
+
+    """
+  with_tool(() => {
+    expect run_command("--trace - --fires", input: two_late) == CommandResult { stdout: expected }
+  })
+}
+
+test "a late timer can be canceled or set again" with scenarios {
+  input = """
+    200 set a 150 100
+    200 cancel a
+    300 set tick 290 40
+    305 set tick 280 60
+    305 set b 310 15
+
+    """
+  expected = """
+    name deadline slack rounding tree
+    a 150 100 canceled canceled
+    tick 290 40 canceled canceled
+    tick 280 60 320 325
+    b 310 15 320 325
+
+    """
+  with_tool(() => {
+    expect run_command("--trace - --fires", input: input) == CommandResult { stdout: expected }
+  })
+}
+
+test "a late timer never fires before it's set, or beyond its slack" with scenarios {
+  input = """
+    5 set zero 0 7
+    120 set a 90 35
+    300 set edge 200 100
+    400 set spared 300 100
+    400 cancel spared
+
+    """
+  expected = """
+    name deadline slack rounding tree
+    zero 0 7 6 7
+    a 90 35 120 125
+    edge 200 100 300 300
+    spared 300 100 canceled canceled
+
+    """
+  with_tool(() => {
+    expect run_command("--trace - --fires", input: input) == CommandResult { stdout: expected }
+  })
+}
+
 test "a long list is written whole" with scenarios {
   name = "n".repeat(1000)
   input = List.filled_by(150, i => "0 set {name}{i} 00{i} 0\n").join("")
@@ -264,12 +343,14 @@ test "a long list is written whole" with scenarios {
   })
 }
 
-table BadTrace | input: Str                    | message: Str {
+table BadTrace | input: Str                            | message: Str {
   out_of_order | "# a bad trace\n10 set a 20 5\n\n9 cancel a\n11 stop a\n" | "line 4: AT is below the previous event's"
-  after_crlf   | "\r\n#\r\n0 set a 1\r\n"      | "line 3: a set has five fields: AT set NAME DEADLINE SLACK"
-  lone_cr      | "0 set a 1 1\r"               | "line 1: SLACK has to be decimal digits, up to 2^64 - 1"
-  empty        | ""                            | "the trace has no set"
-  only_cancels | "# 0 set a 1 1\n0 cancel a\n" | "the trace has no set"
+  after_crlf   | "\r\n#\r\n0 set a 1\r\n"              | "line 3: a set has five fields: AT set NAME DEADLINE SLACK"
+  lone_cr      | "0 set a 1 1\r"                       | "line 1: SLACK has to be decimal digits, up to 2^64 - 1"
+  late_earlier | "100 set a 90 50\n\n99 set b 80 50\n" | "line 3: AT is below the previous event's"
+  window_gone  | "150 set a 100 50\n151 set b 100 50\n151 cancel b\n" | "line 2: the window ends before AT"
+  empty        | ""                                    | "the trace has no set"
+  only_cancels | "# 0 set a 1 1\n0 cancel a\n"         | "the trace has no set"
 }
 
 test "a bad trace is refused" with scenarios {

@@ -99,12 +99,13 @@ const piece_size = 1 << 16
 // Lists what becomes of each timer. There may be millions, so it's written a piece at a time.
 pub fn list_fires<E>(trace: Trace, fires: Fires, write: fn([u8]) fails E) {
   var piece = copy "name deadline slack rounding tree\n".bytes
-  for i, timer in trace.timers {
+  for i in 0..trace.timers.size {
     if piece.size >= piece_size {
       write(piece)
       piece.clear()
     }
 
+    timer = trace.as_given(i)
     (rounding, tree) = (fire_time(fires.rounding[i]), fire_time(fires.tree[i]))
     piece.extend(trace.name(i))
     piece.extend(" {timer.deadline} {timer.slack} {rounding} {tree}\n")

@@ -25,7 +25,9 @@ pub spec fn is_canceled_by(cancels: [Cancel], timer: Int, time: Int) -> Bool {
 }
 
 pub type Trace {
+  // These are what's scheduled, so a late timer's deadline here is the time that it was set.
   pub readonly timers: List<Timer> = [],
+  late_timers: Map<Size, Timer> = Map(),  // as they were given, by number
   pub readonly cancels: List<Cancel> = [],
   pub readonly now: u64 = 0,  // the time of the latest event
   has_cancel: List<Bool> = [],
@@ -50,11 +52,15 @@ pub fn Trace.advance(edit self, at: u64) {
   @now = at
 }
 
+// A late timer is already due, so its window opens now. It still ends where it would have.
 pub fn Trace.set(edit self, name: [u8], timer: Timer) {
-  require timer.deadline >= @now
-  claim @timers == old @timers + [timer] and @cancels == old @cancels
+  require timer.latest() >= @now
+  claim if timer.deadline >= @now { @timers == old @timers + [timer] }
+  claim @cancels == old @cancels
 
-  @timers.push(timer)
+  if timer.deadline < @now { @late_timers[@timers.size] = timer }
+  opens = max(timer.deadline, @now)
+  @timers.push(Timer { deadline: opens, slack: timer.latest() - opens })
   @has_cancel.push(false)
   @names.extend(name)
   @name_ends.push(@names.size)
@@ -113,6 +119,9 @@ pub fn Trace.narrow_layout(self) -> Narrow? {
 
   Narrow.fitting(@timers.size, max_deadline, max_slack)
 }
+
+// The timer's deadline and slack as the trace gave them.
+pub fn Trace.as_given(self, timer: Size) -> Timer { @late_timers.get(timer) else @timers[timer] }
 
 pub fn Trace.name(self, timer: Size) -> [u8] {
   start = if timer == 0 { 0 } else { @name_ends[timer - 1] }

@@ -11,7 +11,7 @@ pub table Problem | message: LogLine {
   bad_deadline    | "DEADLINE has to be decimal digits, up to 2^64 - 1"
   bad_slack       | "SLACK has to be decimal digits, up to 2^64 - 1"
   out_of_order    | "AT is below the previous event's"
-  past_deadline   | "DEADLINE is before AT"
+  window_gone     | "the window ends before AT"
   window_too_late | "the window ends past 2^64 - 1"
 }
 
@@ -57,7 +57,8 @@ fn TraceReader.advance(edit self, field: [u8]) {
 }
 
 fn TraceReader.set(edit self, name: [u8], timer: Timer) {
-  if timer.deadline < @trace.now { fail Problem.past_deadline }
+  // Such a timer could only fire before it's set, or beyond its slack.
+  if timer.latest() < @trace.now { fail Problem.window_gone }
   if @latest_timers.put(copy name, @trace.timers.size) is some(earlier) { @trace.cancel(earlier) }
   @trace.set(name, timer)
 }

@@ -54,7 +54,10 @@ table Mistake    | line: Str                         | problem: Problem {
   slack_unit     | "10 set a 20 5ns"                 | :bad_slack
   earlier_set    | "9 set a 20 5"                    | :out_of_order
   earlier_cancel | "9 cancel ghost"                  | :out_of_order
-  overdue        | "11 set a 10 5"                   | :past_deadline
+  overdue        | "16 set a 10 5"                   | :window_gone
+  late_no_slack  | "11 set a 10 0"                   | :window_gone
+  late_earlier   | "9 set a 8 5"                     | :out_of_order
+  late_past_end  | "10 set a 1 18446744073709551615" | :window_too_late
   past_the_end   | "10 set a 18446744073709551615 1" | :window_too_late
 }
 
