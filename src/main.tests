@@ -333,6 +333,40 @@ test "a late timer never fires before it's set, or beyond its slack" with scenar
   })
 }
 
+table LateReport | input: Str                       | heading: Str                          | row: Str {
+  one            | one_late                         | "3 timers from the trace, 1 set late" | "trace         3         2     2       2           1.00"
+  two            | two_late                         | "5 timers from the trace, 2 set late" | "trace         5         3     3       3           1.00"
+  canceled       | "50 set a 40 30\n50 cancel a\n"  | "1 timer from the trace, 1 set late"  | "trace         0         0     0       0              -"
+  just_in_time   | "10 set a 10 0\n10 set b 10 6\n" | "2 timers from the trace"             | "trace         1         2     1       1           2.00"
+  set_together   | "20 set a 5 20\n20 set b 9 20\n" | "2 timers from the trace, 2 set late" | "trace         1         1     1       1           1.00"
+  missed_wakeup  | "0 set a 10 5\n16 set b 10 9\n"  | "2 timers from the trace, 1 set late" | "trace         2         2     2       2           1.00"
+}
+
+test "the report counts the late sets, and no wakeup for one before it's set" with scenarios {
+  late = each(LateReport.all)
+  expected = """
+    {late.heading}
+
+    Wakeups
+    load   unmerged  rounding  tree  fewest  rounding/tree
+    {late.row}
+
+    """
+  timings = """
+
+    Nanoseconds per timer
+    load   rounding  spread  tree  spread  rounding is
+    trace      0.00    0.0%  0.00    0.0%  too short to tell
+
+    """
+  with_tool(() => {
+    expect run_command("--trace - --no-timing", input: late.input)
+      == CommandResult { stdout: expected }
+    expect run_command("--trace -", input: late.input)
+      == CommandResult { stdout: expected + timings }
+  })
+}
+
 test "a long list is written whole" with scenarios {
   name = "n".repeat(1000)
   input = List.filled_by(150, i => "0 set {name}{i} 00{i} 0\n").join("")

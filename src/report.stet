@@ -12,7 +12,12 @@ pub fn text(shape: Shape, measurements: [Measurement]) -> Text {
 }
 
 pub fn trace_text(trace: Trace, measurement: Measurement) -> Text {
-  with_tables("{timer_count(trace.timers.size)} from the trace", [measurement], trace.timers.size)
+  var first_line = "{timer_count(trace.timers.size)} from the trace"
+  if trace.late_count() > 0 {
+    first_line.add(", {trace.late_count().with_commas()} set late")
+  }
+
+  with_tables(first_line, [measurement], trace.timers.size)
 }
 
 fn with_tables(first_line: Str, measurements: [Measurement], timers: Int) -> Text {

@@ -42,6 +42,12 @@ test "a trace's times are for one set, however many cancels it has" {
     == "trace      1.50    0.0%  30.00    0.0%  20.00x faster"
 }
 
+test "a trace's heading counts its late sets, even those that were set again" {
+  trace = trace_of("5 set a 4 9\n".repeat(1003) + "5 set a 5 9\n".repeat(197))
+  expect trace_text(trace, measured(:loose, [3.0], [60.0])).lines()[0]
+    == "1,200 timers from the trace, 1,003 set late"
+}
+
 // The cells of a load's row of timings, from how long one timer took in each round.
 fn timing_row(rounding_ns: List<F64>, tree_ns: List<F64>) -> List<Text> {
   table_text = timing_table([measured(:loose, rounding_ns, tree_ns)], 1)

@@ -123,6 +123,8 @@ pub fn Trace.narrow_layout(self) -> Narrow? {
 // The timer's deadline and slack as the trace gave them.
 pub fn Trace.as_given(self, timer: Size) -> Timer { @late_timers.get(timer) else @timers[timer] }
 
+pub fn Trace.late_count(self) -> Size { @late_timers.size }
+
 pub fn Trace.name(self, timer: Size) -> [u8] {
   start = if timer == 0 { 0 } else { @name_ends[timer - 1] }
   @names[start..@name_ends[timer]]
