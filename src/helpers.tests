@@ -12,18 +12,49 @@ pub fn narrowed(timers: [Timer]) -> (Narrow, List<u64>)? {
   (narrow, timers.map(timer => narrow.pack(timer)))
 }
 
-// A trace of timers that are due within `reach` of when they're set. At each of its steps, time
-// moves on by up to `pace`, and then one timer is set or else a recent one is canceled.
-pub fn random_trace(seed: u64, steps: Size, pace: Int, reach: Int, max_slack: Int) -> Trace {
-  var rng = random.new(seed), trace = Trace.new()
+// A line of a trace. A cancel has its timer's number in place of a name.
+pub type Event = set(at: u64, timer: Timer) | cancel(at: u64, timer: Size)
+
+// Events for timers that are due within `reach` of when they're set, or else are late. At each
+// step, time moves on by up to `pace`, and then one timer is set or else a recent one is canceled.
+pub fn random_events(
+  seed: u64,
+  steps: Size,
+  pace: Int,
+  reach: Int,
+  max_slack: Int,
+  late_percent: Int,
+) -> List<Event> {
+  var rng = random.new(seed), events = List<Event>(), now: u64 = 0, sets = 0
   (cancel_percent, recent) = (rng.between(0, 70), 1 << rng.below(12))
   for _ in 0..steps {
-    trace.advance(trace.now + u64(rng.between(0, pace)))
-    if trace.timers.size > 0 and rng.below(100) < cancel_percent {
-      trace.cancel(trace.timers.size - 1 - rng.below(min(recent, trace.timers.size)))
+    now += u64(rng.between(0, pace))
+    if sets > 0 and rng.below(100) < cancel_percent {
+      events.push(:cancel(now, sets - 1 - rng.below(min(recent, sets))))
     } else {
-      deadline = trace.now + u64(rng.between(0, reach))
-      trace.set("t", Timer { deadline, slack: u64(rng.between(0, max_slack)) })
+      slack = rng.between(0, max_slack)
+      is_late = rng.below(100) < late_percent
+      due_in = if is_late { -rng.between(0, min(slack, Int(now))) } else { rng.between(0, reach) }
+      events.push(:set(now, Timer { deadline: u64(Int(now) + due_in), slack: u64(slack) }))
+      sets += 1
+    }
+  }
+
+  events
+}
+
+pub fn trace_from(events: [Event]) -> Trace {
+  var trace = Trace.new()
+  for event in events {
+    match event {
+      :set(at, timer) => {
+        trace.advance(at)
+        trace.set("t", timer)
+      }
+      :cancel(at, timer) => {
+        trace.advance(at)
+        trace.cancel(timer)
+      }
     }
   }
 

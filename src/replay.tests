@@ -1,5 +1,5 @@
 import random
-import ./helpers { narrowed, random_trace, trace_of }
+import ./helpers { Event, narrowed, random_events, trace_from, trace_of }
 import ./layout { Wide }
 import ./loads { Load, Shape }
 import ./trace { Trace }
@@ -29,7 +29,9 @@ fn Model.fire_before(edit self, time: i128) {
   @waiting.retain(group => group.end >= time)
 }
 
-fn Model.set(edit self, timer: Timer) {
+// A late timer is taken as it's given, since every group that it could join too early has fired.
+fn Model.set(edit self, now: u64, timer: Timer) {
+  @fire_before(now)
   at = @waiting.partition_point(group => group.end < timer.deadline)
   if at == @waiting.size or @waiting[at].start > timer.latest() {
     @waiting.insert(at, Waiting { start: timer.deadline, end: timer.latest(), timers: [] })
@@ -42,21 +44,22 @@ fn Model.set(edit self, timer: Timer) {
   @fired.push(none)
 }
 
-fn Model.cancel(edit self, cancel: Cancel) {
-  @fire_before(cancel.at)
-  at = @waiting.find_where(group => group.timers.has(cancel.timer)) else return
-  @waiting[at].timers.retain(timer => timer != cancel.timer)
+fn Model.cancel(edit self, now: u64, canceled: Size) {
+  @fire_before(now)
+  at = @waiting.find_where(group => group.timers.has(canceled)) else return
+  @waiting[at].timers.retain(timer => timer != canceled)
   if @waiting[at].timers.is_empty() { _ = @waiting.remove(at) }
 }
 
-fn model(trace: Trace) -> List<u64?> {
+fn model(events: [Event]) -> List<u64?> {
   var model = Model {}
-  for cancel in trace.cancels {
-    for timer in trace.timers[model.fired.size..cancel.sets_before] { model.set(timer) }
-    model.cancel(cancel)
+  for event in events {
+    match event {
+      :set(at, timer) => model.set(at, timer)
+      :cancel(at, timer) => model.cancel(at, timer)
+    }
   }
 
-  for timer in trace.timers[model.fired.size..] { model.set(timer) }
   model.fire_before(i128(u64.max_value()) + 1)
   model.fired
 }
@@ -99,28 +102,38 @@ test "with no cancels, a trace gets the times that a generated load does" {
 }
 
 test "matches the model on crowded traces" (seed: u64, steps: u8, bits: u8) {
-  trace = random_trace(seed, steps, pace: bits % 4, reach: 30, max_slack: bits / 4 % 16)
-  expect fire_times(trace) == model(trace)
+  events = random_events(
+    seed,
+    steps,
+    pace: bits % 4,
+    reach: 30,
+    max_slack: bits / 4 % 16,
+    late_percent: each(0, 40),
+  )
+  expect fire_times(trace_from(events)) == model(events)
 }
 
 test "matches the model when the tree has several levels" {
-  trace =
-    random_trace(each(1, 2, 3), 2000, pace: each(0, 10), reach: 20_000, max_slack: each(0, 30))
-  expect fire_times(trace) == model(trace)
+  (max_slack, late_percent) = each((0, 0), (30, 0), (30, 40))
+  events =
+    random_events(each(1, 2, 3), 2000, pace: each(0, 10), reach: 20_000, max_slack, late_percent)
+  expect fire_times(trace_from(events)) == model(events)
 }
 
 test "matches the model when whole branches are emptied and filled again" (seed: u64) {
-  var rng = random.new(seed), trace = Trace.new()
+  var rng = random.new(seed), events = List<Event>(), deadlines = List<u64>()
   for _ in 0..3 {
     for _ in 0..400 {
-      trace.set("t", Timer { deadline: u64(rng.below(9000)), slack: u64(rng.below(8)) })
+      timer = Timer { deadline: u64(rng.below(9000)), slack: u64(rng.below(8)) }
+      events.push(:set(0, timer))
+      deadlines.push(timer.deadline)
     }
 
     (from, to) = (rng.below(3000), rng.between(5000, 12_000))
-    for timer in 0..trace.timers.size {
-      if from <= trace.timers[timer].deadline <= to { trace.cancel(timer) }
+    for timer, deadline in deadlines {
+      if from <= deadline <= to { events.push(:cancel(0, timer)) }
     }
   }
 
-  expect fire_times(trace) == model(trace)
+  expect fire_times(trace_from(events)) == model(events)
 }
