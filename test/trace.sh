@@ -45,6 +45,36 @@ listed=$(awk '
 reported=$(tr -d , < report | awk 'NR == 1 { sets = $1 } NR == 5 { print sets, 0, $3, $4 }')
 [ "$listed" = "$reported" ] || { echo "--fires gives $listed, and the report $reported"; exit 1; }
 
+# A loop that often falls behind, so that a third of its timers are late.
+awk 'function below(n) { state = state * 48271 % 2147483647; return state % n }
+  BEGIN {
+    state = 1; now = 1000000
+    for (i = 0; i < 2000000; i++) {
+      now += below(30000); name = "conn" below(200)
+      if (below(5) == 0) { printf "%.0f cancel %s\n", now, name; continue }
+      slack = below(200000)
+      printf "%.0f set %s %.0f %d\n", now, name, now - slack + below(300000), slack
+    }
+  }' > behind
+
+# These counts are from a separate, plain model too.
+"$PROGRAM" --trace behind > report
+sed -n 1,5p report > counts
+diff - counts <<'END'
+1,600,375 timers from the trace, 533,474 set late
+
+Wakeups
+load    unmerged  rounding     tree   fewest  rounding/tree
+trace  1,564,574   747,406  501,819  471,613           1.49
+END
+
+# Each set is listed as it was given, and never fires before it's set or outside its window.
+"$PROGRAM" --trace behind --fires | sed 1d > fires
+grep ' set ' behind | paste -d ' ' - fires | awk '
+  function is_wrong(time) { return time != "canceled" && (time < $1 || time < $4 || time > $4 + $5) }
+  $3 != $6 || $4 != $7 || $5 != $8 || is_wrong($9) || is_wrong($10) { print "wrong:", $0; exit 1 }
+'
+
 # This fills a large tree and empties it, and then re-arms a timer that spans all that it held. That
 # would take minutes if each search had to pass the empty leaves.
 awk 'BEGIN {
