@@ -7,7 +7,7 @@ import ./layout { Wide }
 import ./replay
 import ./rounding { is_coarsest }
 import ./timer { Timer, is_in_window }
-import ./trace { Trace, is_canceled_by, outcomes }
+import ./trace { Request, Trace, is_canceled_by, outcomes }
 import ./wakeups { deadlines, different }
 
 // Each timer's fire time, or none if it's canceled.
@@ -25,8 +25,18 @@ pub spec fn honors(times: [u64?], trace: Trace) -> Bool {
   }
 }
 
+// No timer fires before it's set, before the deadline that it was given, or beyond its slack.
+spec fn are_timely(times: [u64?], requests: [Request]) -> Bool {
+  times.size == requests.size and every i in 0..times.size {
+    if times[i] is some(time) {
+      time >= requests[i].at and is_in_window(requests[i].timer, time)
+    }
+  }
+}
+
 pub fn Fires.of(trace: Trace) -> Fires {
   claim honors(result.rounding, trace) and honors(result.tree, trace)
+  claim are_timely(result.rounding, trace.requests) and are_timely(result.tree, trace.requests)
   claim replay.follows_policy(trace.timers, trace.cancels, result.tree)
   claim every i in 0..trace.timers.size {
     match result.rounding[i] {

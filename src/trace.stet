@@ -1,6 +1,20 @@
 // The timers that an event loop set and canceled, in the order that it did so.
 import ./layout { Narrow, holds }
+import ./span { Span }
 import ./timer { Timer }
+
+// A set as the trace gave it.
+pub data Request { at: u64, timer: Timer }
+
+pub spec fn Request.is_late(self) -> Bool { @timer.deadline < @at }
+
+// The timer's own window, less any of it that's before the timer was set.
+pub spec fn Request.window(self) -> Span {
+  Span {
+    start: if @is_late() { @at } else { @timer.deadline },
+    end: @timer.deadline + @timer.slack,
+  }
+}
 
 // Timers are numbered in the order that they were set, and `sets_before` of them came before this.
 pub data Cancel { timer: Size, at: u64, sets_before: Size }
@@ -25,6 +39,8 @@ pub spec fn is_canceled_by(cancels: [Cancel], timer: Int, time: Int) -> Bool {
 }
 
 pub type Trace {
+  pub readonly requests: ProofOnly<List<Request>> = proof_only([]),
+
   // These are what's scheduled, so a late timer's deadline here is the time that it was set.
   pub readonly timers: List<Timer> = [],
   late_timers: Map<Size, Timer> = Map(),  // as they were given, by number
@@ -36,6 +52,13 @@ pub type Trace {
   names: List<u8> = [],
   name_ends: List<Size> = [],
 }
+  claim @requests.size == @timers.size
+    and every i in 0..@timers.size { @timers[i].window() == @requests[i].window() }
+  claim every i: Size {
+    @late_timers.get(i)
+      == if i < @requests.size and @requests[i].is_late() { some(@requests[i].timer) } else { none }
+  }
+  claim @late_timers.size == @requests.count(request => request.is_late())
   claim are_cancels_for(@cancels, @timers) and @has_cancel.size == @timers.size
   claim every cancel in @cancels { cancel.at <= @now and @has_cancel[cancel.timer] }
   claim every i in 0..@timers.size {
@@ -48,6 +71,7 @@ pub fn Trace.new() -> Trace { Trace {} }
 pub fn Trace.advance(edit self, at: u64) {
   require at >= @now
   claim @now == at and @timers == old @timers and @cancels == old @cancels
+  claim @requests == old @requests
 
   @now = at
 }
@@ -56,8 +80,9 @@ pub fn Trace.advance(edit self, at: u64) {
 pub fn Trace.set(edit self, name: [u8], timer: Timer) {
   require timer.latest() >= @now
   claim if timer.deadline >= @now { @timers == old @timers + [timer] }
-  claim @cancels == old @cancels
+  claim @requests == old @requests + [Request { at: old @now, timer }] and @cancels == old @cancels
 
+  @requests = proof_only(@requests + [Request { at: @now, timer }])
   if timer.deadline < @now { @late_timers[@timers.size] = timer }
   opens = max(timer.deadline, @now)
   @timers.push(Timer { deadline: opens, slack: timer.latest() - opens })
@@ -70,6 +95,7 @@ pub fn Trace.set(edit self, name: [u8], timer: Timer) {
 pub fn Trace.cancel(edit self, timer: Size) {
   claim is_canceled_by(@cancels, timer, @now)
   claim @timers == old @timers and (old @cancels).is_prefix_of(@cancels)
+  claim @requests == old @requests
   claim every cancel in @cancels[old @cancels.size..] {
     cancel.timer == timer and cancel.at == @now
   }
@@ -121,9 +147,18 @@ pub fn Trace.narrow_layout(self) -> Narrow? {
 }
 
 // The timer's deadline and slack as the trace gave them.
-pub fn Trace.as_given(self, timer: Size) -> Timer { @late_timers.get(timer) else @timers[timer] }
+pub fn Trace.as_given(self, timer: Size) -> Timer {
+  require timer < @timers.size
+  claim result == @requests[timer].timer
 
-pub fn Trace.late_count(self) -> Size { @late_timers.size }
+  @late_timers.get(timer) else @timers[timer]
+}
+
+pub fn Trace.late_count(self) -> Size {
+  claim result == @requests.count(request => request.is_late())
+
+  @late_timers.size
+}
 
 pub fn Trace.name(self, timer: Size) -> [u8] {
   start = if timer == 0 { 0 } else { @name_ends[timer - 1] }
