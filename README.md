@@ -115,15 +115,30 @@ digits, up to 2^64 - 1.
   its work on each timer's first cancel, and a count of each group's timers, so it's a little higher
   than for a generated load even with no cancels. Rounding has no work to do for a cancel.
 - As with a load, nothing is timed for firing, so a group that has fired stays in the tree. A timer
-  takes 8 bytes if the latest deadline's and the largest slack's bits add up to 64 at most.
+  takes 8 bytes if the latest deadline's and the largest slack's bits add up to 64 at most. For
+  that, a late timer counts as its AT and the slack that it has left.
 
 A trace is refused, with exit code 2, if it can't be read, has no set, or has a bad line. The first
 such line is named. Besides having the form above, a line's AT can't be below the previous event's,
-its DEADLINE can't be before its AT, and its window has to end by 2^64 - 1. `--trace` can't be used
-with `--load`, `--timers`, `--span`, `--min-slack`, `--max-slack` or `--seed`.
+and its DEADLINE plus its SLACK has to be from its AT to 2^64 - 1. `--trace` can't be used with
+`--load`, `--timers`, `--span`, `--min-slack`, `--max-slack` or `--seed`.
 
 Five million lines of a server's timeouts take about 5 seconds and 360 MB. With a new name on every
-line, they take about 7 seconds and 500 MB.
+line, they take about 7 seconds and 500 MB. If every set is late, add about 220 MB.
+
+### Late timers
+A timer is late if its DEADLINE is before its AT. It's already due, so its window opens at its AT.
+The window still ends at DEADLINE plus SLACK, so `110 set b 90 50` may fire from 110 to 140.
+
+- With that window, it's rounded, grouped, canceled and timed like any other timer. It can't join a
+  group that has already fired.
+- `unmerged` takes it as firing at its AT, and `fewest` is the least of any schedule that fires no
+  timer before it's set.
+- `--fires` lists its DEADLINE and SLACK as the trace gave them.
+- If any set is late, the heading counts them, canceled or not:
+  `1,200 timers from the trace, 1,003 set late`.
+- A timer that's later than its slack allows, such as `141 set b 90 50`, still gets the trace
+  refused. It could only fire before it's set, or beyond its slack.
 
 ## What's proved
 These are proved of the functions that the program runs, for timers of both sizes.
@@ -154,6 +169,10 @@ These are proved of the functions that the program runs, for timers of both size
 - Generating and counting them can't panic.
 
 **A trace,** for any sets and cancels, once each cancel has been matched with its timer:
+- Under either approach, no timer fires before it's set, before its DEADLINE, or after that plus
+  its SLACK.
+- A late timer's window is from its AT to its DEADLINE plus its SLACK, and any other timer is
+  scheduled just as it was given. The rules below are about those windows.
 - Under either approach, a timer only fires inside its own window, and before any cancel for it. It
   has one fire time or none, and only has none if a cancel came by the end of its window.
 - A rounded timer fires on the coarsest boundary in its window, unless it's canceled by then.
@@ -161,8 +180,10 @@ These are proved of the functions that the program runs, for timers of both size
   due, the window doesn't widen, and nothing joins a group with no timers left. The replay always
   finishes, and can't panic, with the same limit on 8-byte timers.
 - `rounding` and `tree` are the number of different fire times that are worked out for `--fires`.
-  `unmerged` is the number of different deadlines among the timers that aren't canceled by theirs.
+  `unmerged` is the number of different times at which a window opens, among the timers that aren't
+  canceled by then.
 - Some schedule has `fewest` wakeups, and none has fewer. The other three counts are never below it.
+- The count of late sets is right, and each set's DEADLINE and SLACK are kept as they were given.
 
 **What's timed:** a pass for an approach runs that approach once and the other not at all, and gives
 that approach's fire time to every timer that it's passed. For a trace, the tree's pass follows all
@@ -187,11 +208,14 @@ the cancels that it's passed too.
 - That the approaches take turns on the same timers, and stop together after the right round.
 - That a row's ratio agrees with its two timings, on generated rounds and on real ones.
 - That the tree stays shallow and about half full, if nothing is canceled.
-- Reading a trace, refusing a bad one, and the lines that `--fires` prints.
+- Reading a trace, refusing a bad one, its heading, and the lines that `--fires` prints.
+- That traces with no late timer have the wakeups and fire times that they had before late ones were
+  accepted.
 - How much of the span the bursts fill, that every slack is used, and that a seed repeats its timers
   and another changes them.
 - The options, and that each count and timing reaches the right column of the report.
 
 The tree is also compared with a model that tries every group, and on larger loads with a sorted
 list. On traces, it's compared with a model that fires each group as time passes it. `fewest` is
-compared with a search of every schedule for small windows, with cancels and without.
+compared with a search of every schedule for small windows, with cancels and without. Both of those
+comparisons include late timers.
