@@ -45,3 +45,42 @@
   4,171 shapes covered that path, and found nothing.
 - The claims on a load would allow all of its timers to be the same, and those on `Narrow.fitting`
   would allow 16 bytes for every load. Tests rule out both.
+
+## Independent review of traces and late timers, 2027-01-07
+
+### What was tried
+- `--fires`, the heading and all four counts, against a model written separately, on 4,000 random
+  traces of up to 40,000 events. They had late timers, cancels, reused names, ties, and times around
+  2^63 and up to 2^64 - 1. All agreed, as did the 20 given cases.
+- Odd numbers, names and line endings, byte-order marks, and options that can't go together.
+- A trace that was cut short, doubled, replaced or emptied while being read, or reached through a
+  link or a pipe. The program's own output as a trace, and a full or closed output.
+- Fifteen traces of up to five million lines, with ties, falling deadlines, constant re-arming,
+  every set late, or very long names. The slowest took 6 seconds and 754 MB.
+- Timings of traces of 3 to five million sets, with `--time` from 1µs to 500ms.
+
+### Bugs
+None found.
+
+### For the owner to decide
+- **One timer that's later than its slack still gets the whole trace refused.** `11 set a 10 0`
+  exits with 2, even at the end of three million good lines. So does `200 set a 100 50`, even if the
+  next line cancels it. The ticket's slow callback can easily outlast a slack, and then the user
+  still has to repair the trace by hand. But firing such a timer at its AT would break SPEC.md's
+  rule on slack. This is the open question in NOTES.md.
+- **The tree's timing grows with a trace's length,** even with at most ten timers pending. One such
+  pattern took 67 ns a set for 10,000 sets, 87 ns for 100,000 and 107 ns for five million. README.md
+  says that groups stay in the tree once they've fired, which a real scheduler's wouldn't.
+- **Where a trace's clock starts can halve the ratio.** One trace gave `131x faster` with times from
+  0, and `61x faster` with times since 1970, with the same wakeups. The second needs 16-byte timers.
+  README.md gives that rule, but the report doesn't say which size was timed.
+- **A trace that's cut inside its last field is taken as whole.** `0 set a 100 50` cut by a byte has
+  a slack of 5, and `1 cancel c12` cancels `c1`. The last line may leave out its line ending, so the
+  most that the program could do is warn.
+
+### Gaps that the claims leave
+- No claim fixes where a cancel falls among the sets. In a scratch copy, `Trace.cancel` put a cancel
+  ahead of the set before it. That changed the tree's fire times and passed `stet prove`. Two tests
+  caught it.
+- No claim says that counting a trace's wakeups can't panic. Only the rounding and the tree's replay
+  have that claim.
