@@ -141,7 +141,7 @@ The window still ends at DEADLINE plus SLACK, so `110 set b 90 50` may fire from
   refused. It could only fire before it's set, or beyond its slack.
 
 ## What's proved
-These are proved of the functions that the program runs, for timers of both sizes.
+These are proved of the functions that the program runs, whether a timer takes 8 bytes or 16.
 
 **Rounding,** for every timer whose window fits in 64 bits:
 - A rounded expiry is never before the soft deadline, or after that plus the slack.
@@ -168,7 +168,7 @@ These are proved of the functions that the program runs, for timers of both size
 - Some schedule fires them all inside their windows with `fewest` wakeups, and none has fewer.
 - Generating and counting them can't panic.
 
-**A trace,** for any sets and cancels, once each cancel has been matched with its timer:
+**A trace,** for any that's accepted, once it has been read:
 - Under either approach, no timer fires before it's set, before its DEADLINE, or after that plus
   its SLACK.
 - A late timer's window is from its AT to its DEADLINE plus its SLACK, and any other timer is
@@ -176,11 +176,11 @@ These are proved of the functions that the program runs, for timers of both size
 - Under either approach, a timer only fires inside its own window, and before any cancel for it. It
   has one fire time or none, and only has none if a cancel came by the end of its window.
 - A rounded timer fires on the coarsest boundary in its window, unless it's canceled by then.
-- The tree keeps its policy. A timer leaves its group if it's canceled by the time that the group is
-  due, the window doesn't widen, and nothing joins a group with no timers left. The replay always
-  finishes, and can't panic, with the same limit on 8-byte timers.
+- The tree follows its rules above for joining and firing groups. A timer that's canceled in time
+  leaves its group, whose window doesn't widen again. Nothing joins a group with no timers left.
+- The tree always finishes, and can't panic, with the same limit on 8-byte timers.
 - `rounding` and `tree` are the number of different fire times that are worked out for `--fires`.
-  `unmerged` is the number of different times at which a window opens, among the timers that aren't
+- `unmerged` is the number of different times at which a window opens, among the timers that aren't
   canceled by then.
 - Some schedule has `fewest` wakeups, and none has fewer. The other three counts are never below it.
 - The count of late sets is right, and each set's DEADLINE and SLACK are kept as they were given.
@@ -194,7 +194,10 @@ the cancels that it's passed too.
   the timed passes unchanged. A generated load's `tree` count comes from those passes, or from one
   untimed pass with `--no-timing`, and its way back to its row is only tested too.
 - They start once the options and any trace are read, and end before the report or the list is laid
-  out. So finding the timer that a name stands for is only tested.
+  out. So it's only tested that a cancel finds its name's latest timer, and that setting a name
+  again cancels that timer.
+- It's only tested that each cancel keeps its place among a trace's sets. A misplaced one could
+  change the tree's groups and wakeups, though no timer would fire outside its window.
 - They say nothing about speed, or running out of memory.
 
 ## What's checked on every run
