@@ -84,3 +84,39 @@ None found.
   caught it.
 - No claim says that counting a trace's wakeups can't panic. Only the rounding and the tree's replay
   have that claim.
+
+## Independent review of input, hostile orders and the report's advice, 2027-01-07
+
+### What was tried
+- A trace that arrives a byte at a time, through a pipe that doesn't block, or from a terminal, and
+  one whose connection is reset. CRLFs at 48 offsets, UTF-16, gzip, and odd file names. A stalled
+  reader, a limit on the output's size, and signals while reading, timing and writing.
+- About 90 spellings of times, numbers and options. None that was accepted was misread.
+- 23 traces of one to three million lines, built to upset a sort, a hash map or the tree. The
+  slowest took 3.3 seconds. On the 14 aimed at the sorts, `unmerged` and `fewest` matched a separate
+  count.
+- Both timer sizes under valgrind, which has no AVX-512. The wakeups and fire times were the same.
+- Timings of 1 to 34 million timers, with `--time` up to 40s, and on a shared core. Rounding's was
+  of the same order as a loop in C.
+- The five loads over 200 seeds, against a generator written separately. The mean counts agreed.
+- The 20 given cases, which pass.
+
+### Bugs
+None found.
+
+### For the owner to decide
+- **The order of the sets can reverse which approach wakes less often.** README.md's example of a
+  win for rounding (`clustered`, with 50µs of slack) gives 3,142 wakeups against the tree's 3,510. A
+  trace of that shape gave 3,145 against 3,517 in random order, but 3,145 against 2,000 in order of
+  deadline, which is how a server with one fixed timeout sets them. For `bursty`, that order took
+  `rounding/tree` from 1.41 to 2.81. Generated loads always come in random order. NOTES.md says so,
+  but README.md, `--help` and the report don't, so such a user could choose the wrong approach.
+- **A cancel that matches no name is never reported,** so a slip in the names changes the counts
+  with no warning. Take `0 set a 100 20` and `5 cancel a`, with CRLFs. Passed through
+  `printf %s "$(cat FILE)"`, which drops the last LF, it cancels `a` plus a CR, and `a` fires. That
+  follows NOTES.md's rules. The heading could count such cancels, as it does late sets.
+- **A close `rounding/tree` can depend on the seed.** The default `clustered` row shows 1.02. Over
+  200 seeds it ran from 0.97 to 1.05, and rounding woke less often for 16 of them. Timings have a
+  spread and `not clear`, but wakeups have neither.
+- **A span of a few microseconds or less may have fewer than README.md's 100 bursts.** `--span
+  101ns` has 51, and `--span 1001ns` has 91. No real load is likely to be that short.
