@@ -367,6 +367,70 @@ test "the report counts the late sets, and no wakeup for one before it's set" wi
   })
 }
 
+const overdue = """
+  0 set a 100 35
+  0 set tick 300 20
+  110 set b 40 69
+  110 set c 40 70
+  200 set tick 100 50
+  201 cancel tick
+  201 set d 290 25
+  400 set b 399 0
+  400 set b 410 10
+
+  """
+
+test "a set whose window has gone by is listed as missed, and cancels its name's timer"
+    with scenarios {
+  expected = """
+    name deadline slack rounding tree
+    a 100 35 128 110
+    tick 300 20 canceled canceled
+    b 40 69 missed missed
+    c 40 70 110 110
+    tick 100 50 missed missed
+    d 290 25 304 315
+    b 399 0 missed missed
+    b 410 10 416 420
+
+    """
+  with_tool(() => {
+    expect run_command("--trace - --fires", input: overdue) == CommandResult { stdout: expected }
+  })
+}
+
+test "a missed set counts as a timer and as late, but adds no wakeup" with scenarios {
+  expected = """
+    8 timers from the trace, 4 set late, 3 missed
+
+    Wakeups
+    load   unmerged  rounding  tree  fewest  rounding/tree
+    trace         4         4     3       3           1.33
+
+    """
+  with_tool(() => {
+    expect run_command("--trace - --no-timing", input: overdue)
+      == CommandResult { stdout: expected }
+  })
+}
+
+test "if every set is missed, the report ends after the wakeups" with scenarios {
+  input = "200 set a 100 50\n200 cancel a\n"
+  expected = """
+    1 timer from the trace, 1 set late, 1 missed
+
+    Wakeups
+    load   unmerged  rounding  tree  fewest  rounding/tree
+    trace         0         0     0       0              -
+
+    """
+  with_tool(() => {
+    expect run_command("--trace -", input: input) == CommandResult { stdout: expected }
+    expect run_command("--trace - --fires", input: input)
+      == CommandResult { stdout: "name deadline slack rounding tree\na 100 50 missed missed\n" }
+  })
+}
+
 test "a long list is written whole" with scenarios {
   name = "n".repeat(1000)
   input = List.filled_by(150, i => "0 set {name}{i} 00{i} 0\n").join("")
@@ -377,14 +441,15 @@ test "a long list is written whole" with scenarios {
   })
 }
 
-table BadTrace | input: Str                            | message: Str {
+table BadTrace | input: Str                             | message: Str {
   out_of_order | "# a bad trace\n10 set a 20 5\n\n9 cancel a\n11 stop a\n" | "line 4: AT is below the previous event's"
-  after_crlf   | "\r\n#\r\n0 set a 1\r\n"              | "line 3: a set has five fields: AT set NAME DEADLINE SLACK"
-  lone_cr      | "0 set a 1 1\r"                       | "line 1: SLACK has to be decimal digits, up to 2^64 - 1"
-  late_earlier | "100 set a 90 50\n\n99 set b 80 50\n" | "line 3: AT is below the previous event's"
+  after_crlf   | "\r\n#\r\n0 set a 1\r\n"               | "line 3: a set has five fields: AT set NAME DEADLINE SLACK"
+  lone_cr      | "0 set a 1 1\r"                        | "line 1: SLACK has to be decimal digits, up to 2^64 - 1"
+  late_earlier | "100 set a 90 50\n\n99 set b 80 50\n"  | "line 3: AT is below the previous event's"
   window_gone  | "150 set a 100 50\n151 set b 100 50\n151 cancel b\n" | "line 2: the window ends before AT"
-  empty        | ""                                    | "the trace has no set"
-  only_cancels | "# 0 set a 1 1\n0 cancel a\n"         | "the trace has no set"
+  after_missed | "200 set a 100 50\n199 set b 100 50\n" | "line 2: AT is below the previous event's"
+  empty        | ""                                     | "the trace has no set"
+  only_cancels | "# 0 set a 1 1\n0 cancel a\n"          | "the trace has no set"
 }
 
 test "a bad trace is refused" with scenarios {
