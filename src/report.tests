@@ -1,6 +1,7 @@
 import ./bench { Timings, WakeupCounts }
 import ./helpers { trace_of }
 import ./loads { Load }
+import ./timer { Timer }
 
 fn measured(load: Load, rounding_ns: List<F64>, tree_ns: List<F64>) -> Measurement {
   Measurement {
@@ -121,4 +122,77 @@ test "a row's ratio always agrees with its two timings" (rounds: Rounds) {
   expect ratio.starts_with("{(max(rounding, tree) / min(rounding, tree)).to_fixed(2)}x")
   expect ratio.ends_with("faster") == (rounding < tree)
   expect ratio.ends_with("slower") == (rounding > tree)
+}
+
+// A line of a trace, which is a cancel if it has no timer.
+data Line { at: u64, name: Text, timer: Timer? }
+
+fn Line.is_late(self) -> Bool { @timer is some(timer) and timer.deadline < @at }
+fn Line.is_missed(self) -> Bool { @timer is some(timer) and timer.deadline + timer.slack < @at }
+
+// Crowded lines for a few names. A timer's window may be ahead of its set, around it or behind it.
+fn lines_from(picks: [(u8, u8, u8, u8)]) -> List<Line> {
+  var lines = List<Line>(), at: u64 = 20
+  for (wait, name, due, slack) in picks {
+    at += wait % 4
+    timer = Timer { deadline: at - 20 + due % 40, slack: slack % 12 }
+    lines.push(Line { at, name: "n{name % 5}", timer: if name % 4 == 3 { none } else { timer } })
+  }
+
+  lines
+}
+
+fn read_lines(lines: [Line]) -> Trace {
+  texts = lines.map(line => match line.timer {
+    some(timer) => "{line.at} set {line.name} {timer.deadline} {timer.slack}"
+    none => "{line.at} cancel {line.name}"
+  })
+
+  trace_of(texts.join("\n"))
+}
+
+// What --fires lists, without its heading.
+fn listed(trace: Trace) -> List<Text> {
+  var output = List<u8>()
+  list_fires(trace, Fires.of(trace), piece => output.extend(piece))
+  output.utf8_lossy().lines()[1..].map(line => "{line}")
+}
+
+test "a missed set is listed in its place, and otherwise does what a cancel of its name would" (
+  picks: List<(u8, u8, u8, u8)>,
+) {
+  lines = lines_from(picks)
+  trace = read_lines(lines)
+  with_cancels = read_lines(lines.map(line => if line.is_missed() {
+    Line { ..line, timer: none }
+  } else {
+    line
+  }))
+
+  expect bench.measure_trace(trace, none).wakeups == bench.measure_trace(with_cancels, none).wakeups
+
+  var expected = listed(with_cancels)
+  for at, line in lines.filter(line => line.timer is not none) {
+    if line.is_missed() and line.timer is some(timer) {
+      expected.insert(at, "{line.name} {timer.deadline} {timer.slack} missed missed")
+    }
+  }
+
+  expect listed(trace) == expected
+}
+
+test "a trace's heading has each count that isn't 0, in order" (picks: List<(u8, u8, u8, u8)>) {
+  lines = lines_from(picks)
+  sets = lines.count(line => line.timer is not none)
+  counts = [
+    (lines.count(line => line.is_late()), "set late"),
+    (lines.count(line => line.is_missed()), "missed"),
+  ]
+  var expected = "{sets} timer{if sets == 1 { "" } else { "s" }} from the trace"
+  for (count, words) in counts {
+    if count > 0 { expected.add(", {count} {words}") }
+  }
+
+  trace = read_lines(lines)
+  expect trace_text(trace, bench.measure_trace(trace, none)).lines()[0] == expected
 }
