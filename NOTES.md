@@ -1,15 +1,12 @@
 # Notes
 
 ## Open questions about the spec
-- **What should become of a timer that's set after its whole window has gone by,** as in
-  `200 set a 100 50`? It can't fire before it's set (rule 12), or after its deadline plus its slack
-  (rules 1, 4 and 10, and SPEC.md), so no fire time is allowed. Such a line is still refused, even
-  if a later line cancels it, and that includes every late timer with no slack. Firing it at its AT
-  would let more real traces through, but needs the owner to make an exception to those rules.
+None.
 
 ## Rules that must always hold
 A timer's window runs from its soft deadline to that plus its slack. A late timer's opens at its AT
-instead, and ends at the same time: being late uses up slack, and never adds any.
+instead, and ends at the same time: being late uses up slack, and never adds any. A set whose
+window ends before its AT is missed.
 
 1. A rounded timer never fires before its soft deadline, or after that plus its slack.
 2. A rounded timer fires on the coarsest boundary in its window: no time there has more trailing
@@ -25,18 +22,20 @@ instead, and ends at the same time: being late uses up slack, and never adds any
 8. A row's ratio always agrees with its two timings. It's the larger over the smaller, and says
    "faster" only if rounding's is the smaller, and "slower" only if it's the larger.
 9. A short `--time` gives fewer rounds. It never lets the clock's own cost swamp a timing.
-10. A timer that's canceled in time never fires. Every other fires exactly once, inside its own
-    window, and on the coarsest boundary there if it's rounded.
+10. A timer that's missed, or canceled in time, never fires. Every other fires exactly once, inside
+    its own window, and on the coarsest boundary there if it's rounded.
 11. An approach's wakeups for a trace are the number of different fire times that `--fires` lists
     for it, and never below `fewest`.
 12. No timer fires before it's set, under either approach.
 13. Accepting late timers changes no wakeup or fire time of a trace that has none.
+14. A missed set leaves every count of wakeups, and every other timer's fire times, as a cancel of
+    its name would.
 
 ## Other rules
 - A window fits in 64 bits. No options can generate a timer whose deadline plus its slack doesn't,
   and a trace that has one is refused.
 - A window includes both of its ends, so two windows that only touch can share a wakeup.
-- A late timer that's set at the very end of its window is accepted, and is due at that time.
+- A late timer that's set at the very end of its window is due at that time.
 - Time 0 has 64 trailing zero bits, so a timer whose window opens at 0 rounds to 0.
 - The tree takes timers one at a time, and never moves one to another group, so it may wake more
   often than the best schedule. It may read ahead to prefetch, which changes no timer's group.

@@ -111,17 +111,18 @@ digits, up to 2^64 - 1.
   back for a cancel that comes by the end of its window. `rounding/tree` is `-` if the tree has no
   wakeups.
 - `--fires` times nothing, and lists each set's fire times in place of the report.
-- Timings are per set. They leave out reading the trace and looking up names. The tree's includes
-  its work on each timer's first cancel, and a count of each group's timers, so it's a little higher
-  than for a generated load even with no cancels. Rounding has no work to do for a cancel.
+- Timings are per set that isn't missed. They leave out reading the trace and looking up names. The
+  tree's includes its work on each timer's first cancel, and a count of each group's timers, so it's
+  a little higher than for a generated load even with no cancels. Rounding has no work to do for a
+  cancel.
 - As with a load, nothing is timed for firing, so a group that has fired stays in the tree. A timer
   takes 8 bytes if the latest deadline's and the largest slack's bits add up to 64 at most. For
   that, a late timer counts as its AT and the slack that it has left.
 
 A trace is refused, with exit code 2, if it can't be read, has no set, or has a bad line. The first
 such line is named. Besides having the form above, a line's AT can't be below the previous event's,
-and its DEADLINE plus its SLACK has to be from its AT to 2^64 - 1. `--trace` can't be used with
-`--load`, `--timers`, `--span`, `--min-slack`, `--max-slack` or `--seed`.
+and its DEADLINE plus its SLACK can't be above 2^64 - 1. `--trace` can't be used with `--load`,
+`--timers`, `--span`, `--min-slack`, `--max-slack` or `--seed`.
 
 Five million lines of a server's timeouts take about 5 seconds and 360 MB. With a new name on every
 line, they take about 7 seconds and 500 MB. If every set is late, add about 220 MB.
@@ -135,10 +136,17 @@ The window still ends at DEADLINE plus SLACK, so `110 set b 90 50` may fire from
 - `unmerged` takes it as firing at its AT, and `fewest` is the least of any schedule that fires no
   timer before it's set.
 - `--fires` lists its DEADLINE and SLACK as the trace gave them.
-- If any set is late, the heading counts them, canceled or not:
-  `1,200 timers from the trace, 1,003 set late`.
-- A timer that's later than its slack allows, such as `141 set b 90 50`, still gets the trace
-  refused. It could only fire before it's set, or beyond its slack.
+- The heading counts the late sets, canceled or not.
+
+### Missed timers
+A set is missed if its DEADLINE plus its SLACK is below its AT, as in `141 set b 90 50`. It could
+only fire before it's set, or beyond its slack, so it never fires.
+
+- Like any set, it first cancels its name's latest timer. It joins no group, and adds no wakeup.
+- `--fires` lists it in its place, as `b 90 50 missed missed`, even if it's canceled later.
+- The heading counts it as a timer, as late and as missed.
+- It isn't timed, and has no effect on the size of the timers that are. If every set is missed, the
+  report ends after the wakeups.
 
 ## What's proved
 These are proved of the functions that the program runs, whether a timer takes 8 bytes or 16.

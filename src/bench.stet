@@ -129,7 +129,7 @@ fn time_both<L: Layout>(layout: L, timers: [L.Packed], time_per_case: Duration) 
   (timings, tree_wakeups)
 }
 
-// With no `time_per_case`, nothing is timed.
+// Nothing is timed with no `time_per_case`, or if every set is missed.
 pub fn measure_trace(trace: Trace, time_per_case: Duration?) -> Measurement {
   claim result.wakeups.rounding == wakeups_for(Fires.of(trace).rounding)
   claim result.wakeups.tree == wakeups_for(Fires.of(trace).tree)
@@ -142,7 +142,11 @@ pub fn measure_trace(trace: Trace, time_per_case: Duration?) -> Measurement {
   Measurement {
     name: "trace",
     wakeups: count_trace(trace),
-    timings: time_per_case.map(time => time_trace(trace, time)),
+    timings: if trace.timers.is_empty() {
+      none
+    } else {
+      time_per_case.map(time => time_trace(trace, time))
+    },
   }
 }
 

@@ -89,7 +89,7 @@ fn run_trace(path: Path?, options: Options) -> u8 {
     }
   }
 
-  if trace.timers.is_empty() { return io.report(2, "slack-bench: the trace has no set") }
+  if trace.set_count() == 0 { return io.report(2, "slack-bench: the trace has no set") }
 
   print_trace(trace, options) catch e { return report_lost(e) }
   0

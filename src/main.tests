@@ -446,7 +446,6 @@ table BadTrace | input: Str                             | message: Str {
   after_crlf   | "\r\n#\r\n0 set a 1\r\n"               | "line 3: a set has five fields: AT set NAME DEADLINE SLACK"
   lone_cr      | "0 set a 1 1\r"                        | "line 1: SLACK has to be decimal digits, up to 2^64 - 1"
   late_earlier | "100 set a 90 50\n\n99 set b 80 50\n"  | "line 3: AT is below the previous event's"
-  window_gone  | "150 set a 100 50\n151 set b 100 50\n151 cancel b\n" | "line 2: the window ends before AT"
   after_missed | "200 set a 100 50\n199 set b 100 50\n" | "line 2: AT is below the previous event's"
   empty        | ""                                     | "the trace has no set"
   only_cancels | "# 0 set a 1 1\n0 cancel a\n"          | "the trace has no set"

@@ -12,12 +12,7 @@ pub fn text(shape: Shape, measurements: [Measurement]) -> Text {
 }
 
 pub fn trace_text(trace: Trace, measurement: Measurement) -> Text {
-  var first_line = "{timer_count(trace.timers.size)} from the trace"
-  if trace.late_count() > 0 {
-    first_line.add(", {trace.late_count().with_commas()} set late")
-  }
-
-  with_tables(first_line, [measurement], trace.timers.size)
+  with_tables(trace_heading(trace), [measurement], trace.timers.size)
 }
 
 fn with_tables(first_line: Str, measurements: [Measurement], timers: Int) -> Text {
@@ -38,6 +33,15 @@ fn heading(shape: Shape) -> Text {
   (least, most) = (NanoDuration { ns: shape.min_slack }, NanoDuration { ns: shape.max_slack })
   slack = if least == most { "{least}" } else { "{least} to {most}" }
   "{timer_count(shape.timers)} over {span}, with {slack} of slack (seed {shape.seed})"
+}
+
+fn trace_heading(trace: Trace) -> Text {
+  var line = "{timer_count(trace.set_count())} from the trace"
+  for (count, words) in [(trace.late_count(), "set late"), (trace.missed_count(), "missed")] {
+    if count > 0 { line.add(", {count.with_commas()} {words}") }
+  }
+
+  line
 }
 
 fn wakeup_table(measurements: [Measurement]) -> Text {
@@ -101,19 +105,25 @@ fn speed_ratio(timings: Timings) -> Text {
 
 const piece_size = 1 << 16
 
-// Lists what becomes of each timer. There may be millions, so it's written a piece at a time.
+// Lists what becomes of each set. There may be millions, so it's written a piece at a time.
 pub fn list_fires<E>(trace: Trace, fires: Fires, write: fn([u8]) fails E) {
   var piece = copy "name deadline slack rounding tree\n".bytes
-  for i in 0..trace.timers.size {
+  var number = 0  // of the next timer, since a missed set has none
+  for set in 0..trace.set_count() {
     if piece.size >= piece_size {
       write(piece)
       piece.clear()
     }
 
-    timer = trace.as_given(i)
-    (rounding, tree) = (fire_time(fires.rounding[i]), fire_time(fires.tree[i]))
-    piece.extend(trace.name(i))
-    piece.extend(" {timer.deadline} {timer.slack} {rounding} {tree}\n")
+    piece.extend(trace.name(set))
+    if trace.missed_set(set) is some(timer) {
+      piece.extend(" {timer.deadline} {timer.slack} missed missed\n")
+    } else {
+      timer = trace.as_given(number)
+      (rounding, tree) = (fire_time(fires.rounding[number]), fire_time(fires.tree[number]))
+      piece.extend(" {timer.deadline} {timer.slack} {rounding} {tree}\n")
+      number += 1
+    }
   }
 
   write(piece)

@@ -36,8 +36,8 @@ test "each figure is in its own column, and times are for one timer" {
     == expected
 }
 
-test "a trace's times are for one set, however many cancels it has" {
-  trace = trace_of("0 set a 9 9\n0 set a 9 9\n0 cancel a")
+test "a trace's times are for one set that isn't missed, however many cancels it has" {
+  trace = trace_of("0 set a 9 9\n0 set a 9 9\n0 cancel a{each("", "\n5 set b 1 1")}")
   row = Measurement { ..measured(:loose, List.filled(9, 3.0), List.filled(9, 60.0)), name: "trace" }
   expect trace_text(trace, row).lines().last()
     == "trace      1.50    0.0%  30.00    0.0%  20.00x faster"

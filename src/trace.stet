@@ -8,6 +8,9 @@ pub data Request { at: u64, timer: Timer }
 
 pub spec fn Request.is_late(self) -> Bool { @timer.deadline < @at }
 
+// It could only fire before it's set, or beyond its slack.
+pub spec fn Request.is_missed(self) -> Bool { @timer.deadline + @timer.slack < @at }
+
 // The timer's own window, less any of it that's before the timer was set.
 pub spec fn Request.window(self) -> Span {
   Span {
@@ -17,6 +20,7 @@ pub spec fn Request.window(self) -> Span {
 }
 
 // Timers are numbered in the order that they were set, and `sets_before` of them came before this.
+// A missed set has no timer here, so neither number counts it.
 pub data Cancel { timer: Size, at: u64, sets_before: Size }
 
 // The cancels are in order. Each is for its own timer, which has been set by then, and no timer
@@ -39,6 +43,10 @@ pub spec fn is_canceled_by(cancels: [Cancel], timer: Int, time: Int) -> Bool {
 }
 
 pub type Trace {
+  pub readonly sets: ProofOnly<List<Request>> = proof_only([]),
+  missed_sets: Map<Size, Timer> = Map(),  // by position among the sets
+
+  // The sets that aren't missed, each of which has a timer.
   pub readonly requests: ProofOnly<List<Request>> = proof_only([]),
 
   // These are what's scheduled, so a late timer's deadline here is the time that it was set.
@@ -48,10 +56,16 @@ pub type Trace {
   pub readonly now: u64 = 0,  // the time of the latest event
   has_cancel: List<Bool> = [],
 
-  // The timers' names, end to end, since there may be millions.
+  // The sets' names, end to end, since there may be millions.
   names: List<u8> = [],
   name_ends: List<Size> = [],
 }
+  claim @requests == @sets.filter(set => not set.is_missed())
+  claim every i: Size {
+    @missed_sets.get(i)
+      == if i < @sets.size and @sets[i].is_missed() { some(@sets[i].timer) } else { none }
+  }
+  claim @missed_sets.size == @sets.count(set => set.is_missed()) and @name_ends.size == @sets.size
   claim @requests.size == @timers.size
     and every i in 0..@timers.size { @timers[i].window() == @requests[i].window() }
   claim every i: Size {
@@ -71,31 +85,47 @@ pub fn Trace.new() -> Trace { Trace {} }
 pub fn Trace.advance(edit self, at: u64) {
   require at >= @now
   claim @now == at and @timers == old @timers and @cancels == old @cancels
-  claim @requests == old @requests
+  claim @sets == old @sets and @requests == old @requests
 
   @now = at
 }
 
+// Whether this timer's whole window has gone by.
+pub fn Trace.would_miss(self, timer: Timer) -> Bool { timer.latest() < @now }
+
 // A late timer is already due, so its window opens now. It still ends where it would have.
 pub fn Trace.set(edit self, name: [u8], timer: Timer) {
-  require timer.latest() >= @now
-  claim if timer.deadline >= @now { @timers == old @timers + [timer] }
-  claim @requests == old @requests + [Request { at: old @now, timer }] and @cancels == old @cancels
+  spec request = Request { at: old @now, timer }
 
-  @requests = proof_only(@requests + [Request { at: @now, timer }])
+  claim @sets == old @sets + [request] and @cancels == old @cancels
+  claim if timer.deadline >= @now { @timers == old @timers + [timer] }
+  claim if request.is_missed() {
+    @timers == old @timers
+  } else {
+    @requests == old @requests + [request]
+  }
+
+  position = @set_count()
+  @sets = proof_only(@sets + [request])
+  @names.extend(name)
+  @name_ends.push(@names.size)
+  if @would_miss(timer) {
+    @missed_sets[position] = timer
+    return
+  }
+
+  @requests = proof_only(@requests + [request])
   if timer.deadline < @now { @late_timers[@timers.size] = timer }
   opens = max(timer.deadline, @now)
   @timers.push(Timer { deadline: opens, slack: timer.latest() - opens })
   @has_cancel.push(false)
-  @names.extend(name)
-  @name_ends.push(@names.size)
 }
 
 // Only a timer's first cancel is kept. If that one is too late, so are the rest.
 pub fn Trace.cancel(edit self, timer: Size) {
   claim is_canceled_by(@cancels, timer, @now)
   claim @timers == old @timers and (old @cancels).is_prefix_of(@cancels)
-  claim @requests == old @requests
+  claim @sets == old @sets and @requests == old @requests
   claim every cancel in @cancels[old @cancels.size..] {
     cancel.timer == timer and cancel.at == @now
   }
@@ -154,13 +184,33 @@ pub fn Trace.as_given(self, timer: Size) -> Timer {
   @late_timers.get(timer) else @timers[timer]
 }
 
-pub fn Trace.late_count(self) -> Size {
-  claim result == @requests.count(request => request.is_late())
+pub fn Trace.set_count(self) -> Size {
+  claim result == @sets.size
 
-  @late_timers.size
+  @name_ends.size
 }
 
-pub fn Trace.name(self, timer: Size) -> [u8] {
-  start = if timer == 0 { 0 } else { @name_ends[timer - 1] }
-  @names[start..@name_ends[timer]]
+pub fn Trace.late_count(self) -> Size {
+  claim result == @sets.count(set => set.is_late())
+
+  @late_timers.size + @missed_sets.size
+}
+
+pub fn Trace.missed_count(self) -> Size {
+  claim result == @sets.count(set => set.is_missed())
+
+  @missed_sets.size
+}
+
+// The deadline and slack that a set was given, if it's missed.
+pub fn Trace.missed_set(self, set: Size) -> Timer? {
+  require set < @set_count()
+  claim result == if @sets[set].is_missed() { some(@sets[set].timer) } else { none }
+
+  @missed_sets.get(set)
+}
+
+pub fn Trace.name(self, set: Size) -> [u8] {
+  start = if set == 0 { 0 } else { @name_ends[set - 1] }
+  @names[start..@name_ends[set]]
 }

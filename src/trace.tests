@@ -20,3 +20,7 @@ test "the layout has room for the time that a late timer was set" {
   expect trace_of("{(1 << 44) - 1} set a {(1 << 44) - 2} {1 << 20}").narrow_layout() is not none
   expect trace_of("{1 << 44} set a {(1 << 44) - 1} {1 << 20}").narrow_layout() is none
 }
+
+test "the layout needs no room for a missed set" {
+  expect trace_of("0 set a 1 1\n{1 << 62} set b {1 << 60} {1 << 60}").narrow_layout() is not none
+}

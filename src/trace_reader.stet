@@ -11,7 +11,6 @@ pub table Problem | message: LogLine {
   bad_deadline    | "DEADLINE has to be decimal digits, up to 2^64 - 1"
   bad_slack       | "SLACK has to be decimal digits, up to 2^64 - 1"
   out_of_order    | "AT is below the previous event's"
-  window_gone     | "the window ends before AT"
   window_too_late | "the window ends past 2^64 - 1"
 }
 
@@ -20,7 +19,7 @@ pub data BadLine { number: Int, problem: Problem }
 
 pub type TraceReader {
   trace: Trace = Trace.new(),
-  latest_timers: Map<List<u8>, Size> = Map(),  // by name
+  latest_timers: Map<List<u8>, Size?> = Map(),  // by name, or none if its latest set was missed
   lines: Int = 0,
 }
 
@@ -44,7 +43,7 @@ fn TraceReader.add_event(edit self, fields: [[u8]]) {
   } else if event == "cancel" {
     [_, _, name] = fields else fail Problem.cancel_fields
     @advance(at)
-    if @latest_timers.get(name) is some(timer) { @trace.cancel(timer) }
+    if @latest_timers.get(name) is some(some(timer)) { @trace.cancel(timer) }
   } else {
     fail Problem.unknown_event
   }
@@ -57,9 +56,8 @@ fn TraceReader.advance(edit self, field: [u8]) {
 }
 
 fn TraceReader.set(edit self, name: [u8], timer: Timer) {
-  // Such a timer could only fire before it's set, or beyond its slack.
-  if timer.latest() < @trace.now { fail Problem.window_gone }
-  if @latest_timers.put(copy name, @trace.timers.size) is some(earlier) { @trace.cancel(earlier) }
+  number: Size? = if @trace.would_miss(timer) { none } else { @trace.timers.size }
+  if @latest_timers.put(copy name, number) is some(some(earlier)) { @trace.cancel(earlier) }
   @trace.set(name, timer)
 }
 

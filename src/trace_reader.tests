@@ -32,6 +32,17 @@ test "a cancel or another set is for the name's latest timer, which is only canc
   ]
 }
 
+test "a set is missed if its window ends before its AT, and not if it ends just then" {
+  trace = trace_of("11 set a 10 0\n15 set b 10 5\n16 set c 10 5")
+  expect List.filled_by(3, set => trace.missed_set(set))
+    == [Timer { deadline: 10, slack: 0 }, none, Timer { deadline: 10, slack: 5 }]
+  expect trace.timers == [Timer { deadline: 15, slack: 0 }]
+}
+
+test "a cancel of a missed set stops no other name's timer" {
+  expect trace_of("9 set a 1 1\n9 set b 20 5\n9 cancel a\n9 set a 20 5").cancels.is_empty()
+}
+
 test "a number can be as large as 64 bits, with any number of leading zeros" {
   last = u64.max_value()
   trace = trace_of("0 set a 0 {last}\n{last} set b {"0".repeat(40)}{last} 0\n{last} cancel b")
@@ -54,8 +65,6 @@ table Mistake    | line: Str                         | problem: Problem {
   slack_unit     | "10 set a 20 5ns"                 | :bad_slack
   earlier_set    | "9 set a 20 5"                    | :out_of_order
   earlier_cancel | "9 cancel ghost"                  | :out_of_order
-  overdue        | "16 set a 10 5"                   | :window_gone
-  late_no_slack  | "11 set a 10 0"                   | :window_gone
   late_earlier   | "9 set a 8 5"                     | :out_of_order
   late_past_end  | "10 set a 1 18446744073709551615" | :window_too_late
   past_the_end   | "10 set a 18446744073709551615 1" | :window_too_late
