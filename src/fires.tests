@@ -11,9 +11,13 @@ fn would_fire(trace: Trace, timer: Size, time: u64) -> Bool {
   time < at
 }
 
-// Each timer as it was given, and when it was set.
+// Each timer that isn't missed, as it was given, and when it was set.
 fn sets_in(events: [Event]) -> List<(u64, Timer)> {
-  events.filter_map(event => if event is :set(at, timer) { some((at, timer)) } else { none })
+  events.filter_map(event => if event is :set(at, timer) and at <= timer.latest() {
+    some((at, timer))
+  } else {
+    none
+  })
 }
 
 expect count_wakeups([]) == 0
@@ -55,10 +59,10 @@ test "the fewest wakeups match a search of every schedule" (picks: List<(u8, u8,
   for now in 0..10 {
     for (a, b, cancel, at) in picks {
       timer = Timer { deadline: a % 8, slack: b % (8 - a % 8) }
-      set_at = if may_be_late { at % (timer.latest() + 1) } else { 0 }
+      set_at = if may_be_late { at % (timer.latest() + 2) } else { 0 }
       if set_at == now {
         events.push(:set(set_at, timer))
-        cancel_times.push(set_at + cancel % 12)
+        if set_at <= timer.latest() { cancel_times.push(set_at + cancel % 12) }
       }
     }
 

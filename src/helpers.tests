@@ -12,11 +12,13 @@ pub fn narrowed(timers: [Timer]) -> (Narrow, List<u64>)? {
   (narrow, timers.map(timer => narrow.pack(timer)))
 }
 
-// A line of a trace. A cancel has its timer's number in place of a name.
+// A line of a trace. A cancel has its timer's number in place of a name, and a missed set has no
+// number.
 pub type Event = set(at: u64, timer: Timer) | cancel(at: u64, timer: Size)
 
-// Events for timers that are due within `reach` of when they're set, or else are late. At each
-// step, time moves on by up to `pace`, and then one timer is set or else a recent one is canceled.
+// Events for timers that are due within `reach` of when they're set, or else are late, and may be
+// missed. At each step, time moves on by up to `pace`, and then one timer is set or else a recent
+// one is canceled.
 pub fn random_events(
   seed: u64,
   steps: Size,
@@ -34,9 +36,14 @@ pub fn random_events(
     } else {
       slack = rng.between(0, max_slack)
       is_late = rng.below(100) < late_percent
-      due_in = if is_late { -rng.between(0, min(slack, Int(now))) } else { rng.between(0, reach) }
+      due_in = if is_late {
+        -rng.between(0, min(slack + 2, Int(now)))
+      } else {
+        rng.between(0, reach)
+      }
+
       events.push(:set(now, Timer { deadline: u64(Int(now) + due_in), slack: u64(slack) }))
-      sets += 1
+      if due_in + slack >= 0 { sets += 1 }
     }
   }
 

@@ -32,6 +32,7 @@ fn Model.fire_before(edit self, time: i128) {
 // A late timer is taken as it's given, since every group that it could join too early has fired.
 fn Model.set(edit self, now: u64, timer: Timer) {
   @fire_before(now)
+  if timer.deadline + timer.slack < now { return }  // It's missed, so it joins no group.
   at = @waiting.partition_point(group => group.end < timer.deadline)
   if at == @waiting.size or @waiting[at].start > timer.latest() {
     @waiting.insert(at, Waiting { start: timer.deadline, end: timer.latest(), timers: [] })
