@@ -68,6 +68,30 @@ test "--no-timing ends the report after the wakeups" with scenarios {
   })
 }
 
+test "the heading says that generated timers are set in random order" with scenarios {
+  expected = """
+    100,000 timers over 10s, with 50µs of slack, set in random order (seed 1)
+
+    Wakeups
+    load       unmerged  rounding   tree  fewest  rounding/tree
+    clustered    99,950     3,142  3,510   2,000           0.90
+
+    """
+  with_tool(() => {
+    expect run_command("--load clustered --min-slack 50us --max-slack 50us --no-timing")
+      == CommandResult { stdout: expected }
+  })
+}
+
+test "the help says what the order of the sets changes" with scenarios {
+  with_tool(() => {
+    help = run_command("--help").stdout.replace("\n", " ")
+    expect help.contains("set in random order")
+    expect help.contains("order changes only the tree's")
+    expect help.contains("in order of deadline, with no cancels, they equal fewest")
+  })
+}
+
 table Mistake    | arguments: Str                             | message: Str {
   no_timers      | "--timers 0"                               | "--timers must be 1 to 281474976710656"
   no_span        | "--span 0s"                                | "--span must be above 0"
