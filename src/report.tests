@@ -1,5 +1,6 @@
 import ./bench { Timings, WakeupCounts }
-import ./helpers { trace_of }
+import ./helpers { Event, trace_from, trace_of }
+import ./layout { Wide }
 import ./loads { Load }
 import ./timer { Timer }
 
@@ -195,4 +196,28 @@ test "a trace's heading has each count that isn't 0, in order" (picks: List<(u8,
 
   trace = read_lines(lines)
   expect trace_text(trace, bench.measure_trace(trace, none)).lines()[0] == expected
+}
+
+test "a load's report names its order, which only changes the tree's wakeups" (
+  load: Load,
+  seed: u64,
+  size: u8,
+  slack: u16,
+) {
+  shape = Shape {
+    timers: Int(size) + 1,
+    span: 1_000_000,
+    min_slack: each(0, Int(slack)),
+    max_slack: slack,
+    seed,
+  }
+
+  rows = bench.measure([load], shape, none)
+  expect text(shape, rows).lines()[0].ends_with(", set in random order (seed {seed})")
+
+  // Set in order of deadline, the same timers cost the tree no more than the best schedule.
+  in_order = loads.generate(Wide {}, load, shape).sorted_by(timer => timer.deadline)
+  trace = trace_from(in_order.map(timer => Event.set(0, timer)))
+  expect bench.measure_trace(trace, none).wakeups
+    == WakeupCounts { ..rows[0].wakeups, tree: rows[0].wakeups.fewest }
 }
