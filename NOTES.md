@@ -40,7 +40,7 @@ window ends before its AT is missed.
 - The tree takes timers one at a time, and never moves one to another group, so it may wake more
   often than the best schedule. It may read ahead to prefetch, which changes no timer's group.
 - A timer that overlaps several groups joins the earliest. A group fires at the end of its window.
-- All of a generated load's timers are set before any fires, in random order, and none is canceled.
+- All of a generated load's timers are set before any fires, and none is canceled.
 - Deadlines are from 0 up to, but not including, `--span`. Each slack is drawn evenly from
   `--min-slack` to `--max-slack`, both included.
 - The span and the slacks are whole nanoseconds below 2^63. A fraction of a nanosecond is dropped.

@@ -19,7 +19,7 @@ can also replay a trace of your own timers, with their cancels.
 That takes about five seconds. The same options always give the same wakeups, and the timings depend
 on the machine.
 
-    100,000 timers over 10s, with 50µs to 1ms of slack (seed 1)
+    100,000 timers over 10s, with 50µs to 1ms of slack, set in random order (seed 1)
 
     Wakeups
     load       unmerged  rounding    tree  fewest  rounding/tree
@@ -39,6 +39,9 @@ on the machine.
 
 - `unmerged` is the wakeups if each timer fired at its soft deadline, and `fewest` is the best that
   any schedule could do. Where `rounding/tree` is above 1, the tree wakes the machine less often.
+- Generated timers are set in random order. Of the wakeups, order changes only the tree's. In order
+  of deadline, as a server with one fixed timeout would set them, they equal `fewest` if nothing is
+  canceled. So compare `rounding` with that column if your timers come in order.
 - A timing is the median of many rounds, and `spread` is their interquartile range. It covers
   choosing a fire time for every timer, allocation included. It leaves out the queue that a
   scheduler needs to fire rounded timers in order, a job that the tree could also do.
@@ -64,9 +67,12 @@ on the machine.
   `loose`, 50% in `patchy` and all of it in `uniform`.
 
 To try a load like your own, set its size, span and slack. `--help` lists the options. In this one,
-rounding is faster and also wakes less often:
+the order decides which approach wakes less often:
 
     tmp/slack-bench --load clustered --timers 100000 --span 10s --min-slack 50us --max-slack 50us
+
+Rounding has 3,142 wakeups in any order. The tree has 3,510 in the load's random order, but only
+2,000 in order of deadline.
 
 Two million timers over 200s take about 3.5 seconds for all five loads, and 55 MB. Most of that is
 `--time`, which is half a second for the tree on each load. Rounding then costs 1.2 to 1.4 ns a
@@ -222,6 +228,7 @@ the cancels that it's passed too.
 - Reading a trace, refusing a bad one, its heading, and the lines that `--fires` prints.
 - That traces with no late timer have the wakeups and fire times that they had before late ones were
   accepted.
+- That in order of deadline, with no cancels, the tree's wakeups equal `fewest`.
 - How much of the span the bursts fill, that every slack is used, and that a seed repeats its timers
   and another changes them.
 - The options, and that each count and timing reaches the right column of the report.

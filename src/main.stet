@@ -14,6 +14,8 @@ import ./trace_reader { BadLine, TraceReader }
 // Compares two ways to make nearby timers fire together: rounding each expiry to a coarse
 // boundary, and merging overlapping windows in a tree. Write a time as 50us, 1.5ms or 10s.
 // The span and the slacks can be as fine as 1ns, and --time as fine as 1us.
+// Generated timers are set in random order. Of the wakeups, order changes only the tree's:
+// in order of deadline, with no cancels, they equal fewest.
 // Each line of a trace is "AT set NAME DEADLINE SLACK" or "AT cancel NAME", in nanoseconds.
 data Options {
   load: List<Load>,          // run only this load

@@ -6,7 +6,7 @@ fn with_tool(scene: fn()) { scenarios.run(main, autostart: false, scene) }
 
 test "the report has a row for each load" with scenarios {
   expected = """
-    2,000 timers over 200ms, with 50µs to 1ms of slack (seed 7)
+    2,000 timers over 200ms, with 50µs to 1ms of slack, set in random order (seed 7)
 
     Wakeups
     load       unmerged  rounding  tree  fewest  rounding/tree
@@ -32,7 +32,7 @@ test "the report has a row for each load" with scenarios {
 
 test "chosen loads run once each, from bursty to uniform" with scenarios {
   expected = """
-    1 timer over 1ns, with 0s of slack (seed 1)
+    1 timer over 1ns, with 0s of slack, set in random order (seed 1)
 
     Wakeups
     load     unmerged  rounding  tree  fewest  rounding/tree
@@ -54,7 +54,7 @@ test "chosen loads run once each, from bursty to uniform" with scenarios {
 
 test "--no-timing ends the report after the wakeups" with scenarios {
   expected = """
-    2,000 timers over 1s, with 50µs to 1ms of slack (seed 7)
+    2,000 timers over 1s, with 50µs to 1ms of slack, set in random order (seed 7)
 
     Wakeups
     load     unmerged  rounding   tree  fewest  rounding/tree
@@ -507,6 +507,6 @@ test "the shape's defaults are the ones that the help gives" with scenarios {
     }
 
     expect run_command("--load bursty --no-timing").stdout.lines()[0]
-      == "100,000 timers over 10s, with 50µs to 1ms of slack (seed 1)"
+      == "100,000 timers over 10s, with 50µs to 1ms of slack, set in random order (seed 1)"
   })
 }

@@ -32,7 +32,8 @@ fn heading(shape: Shape) -> Text {
   span = NanoDuration { ns: shape.span }
   (least, most) = (NanoDuration { ns: shape.min_slack }, NanoDuration { ns: shape.max_slack })
   slack = if least == most { "{least}" } else { "{least} to {most}" }
-  "{timer_count(shape.timers)} over {span}, with {slack} of slack (seed {shape.seed})"
+  timers = "{timer_count(shape.timers)} over {span}, with {slack} of slack"
+  "{timers}, set in random order (seed {shape.seed})"
 }
 
 fn trace_heading(trace: Trace) -> Text {

@@ -20,7 +20,7 @@ test "each figure is in its own column, and times are for one timer" {
   steady = List.filled(9, 3000.0)
   uneven = List.filled(3, 54_000.0) + List.filled(3, 60_000.0) + List.filled(3, 66_000.0)
   expected = """
-    2,000 timers over 1.5ms, with 500ns to 50µs of slack (seed 9)
+    2,000 timers over 1.5ms, with 500ns to 50µs of slack, set in random order (seed 9)
 
     Wakeups
     load     unmerged  rounding   tree  fewest  rounding/tree
