@@ -228,7 +228,7 @@ test "a group doesn't widen after a cancel, and is gone once it's empty" with sc
 
 test "a trace's report counts the sets, and only the wakeups of timers that fire" with scenarios {
   expected = """
-    9 timers from the trace
+    9 timers from the trace, 1 unmatched cancel
 
     Wakeups
     load   unmerged  rounding  tree  fewest  rounding/tree
@@ -452,6 +452,33 @@ test "if every set is missed, the report ends after the wakeups" with scenarios 
     expect run_command("--trace -", input: input) == CommandResult { stdout: expected }
     expect run_command("--trace - --fires", input: input)
       == CommandResult { stdout: "name deadline slack rounding tree\na 100 50 missed missed\n" }
+  })
+}
+
+test "the heading counts each cancel of a name that no earlier line set" with scenarios {
+  input = """
+    0 cancel conn1
+    0 set conn1 100 20
+    5 cancel Conn1
+    6 cancel Conn1
+    130 cancel conn1
+    140 set old 10 5
+    141 cancel old
+    150 set x 200 10
+    151 cancel x
+    152 cancel x
+
+    """
+  expected = """
+    3 timers from the trace, 1 set late, 1 missed, 3 unmatched cancels
+
+    Wakeups
+    load   unmerged  rounding  tree  fewest  rounding/tree
+    trace         1         1     1       1           1.00
+
+    """
+  with_tool(() => {
+    expect run_command("--trace - --no-timing", input: input) == CommandResult { stdout: expected }
   })
 }
 
