@@ -50,6 +50,12 @@ test "a trace's heading counts its late sets, even those that were set again" {
     == "1,200 timers from the trace, 1,003 set late"
 }
 
+test "every count in a trace's heading has commas" {
+  trace = trace_of("5 set a 1 1\n".repeat(1001) + "5 cancel b\n".repeat(1002))
+  expect trace_heading(trace)
+    == "1,001 timers from the trace, 1,001 set late, 1,001 missed, 1,002 unmatched cancels"
+}
+
 // The cells of a load's row of timings, from how long one timer took in each round.
 fn timing_row(rounding_ns: List<F64>, tree_ns: List<F64>) -> List<Text> {
   table_text = timing_table([measured(:loose, rounding_ns, tree_ns)], 1)
@@ -185,9 +191,16 @@ test "a missed set is listed in its place, and otherwise does what a cancel of i
 test "a trace's heading has each count that isn't 0, in order" (picks: List<(u8, u8, u8, u8)>) {
   lines = lines_from(picks)
   sets = lines.count(line => line.timer is not none)
+  var unmatched = 0
+  for at, line in lines {
+    was_set = lines[..at].any(earlier => earlier.name == line.name and earlier.timer is not none)
+    if line.timer is none and not was_set { unmatched += 1 }
+  }
+
   counts = [
     (lines.count(line => line.is_late()), "set late"),
     (lines.count(line => line.is_missed()), "missed"),
+    (unmatched, if unmatched == 1 { "unmatched cancel" } else { "unmatched cancels" }),
   ]
   var expected = "{sets} timer{if sets == 1 { "" } else { "s" }} from the trace"
   for (count, words) in counts {
