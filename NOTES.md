@@ -55,7 +55,8 @@ window ends before its AT is missed.
 - A trace's lines are bytes, so a name needn't be UTF-8. Only spaces and tabs separate fields, and a
   CR is part of its field unless an LF follows. A byte-order mark at the very start is skipped.
 - A number in a trace may have leading zeros, which `--fires` leaves out. It can't have a sign.
-- A cancel for a name that was never set is still an event, so no later AT may be below its own.
+- An unmatched cancel is still an event, so no later AT may be below its own. `--fires` has no
+  heading to count it in, and a trace that has only cancels is refused for having no set.
 - An option that only shapes generated loads is refused with `--trace`, even at its default value.
 - `--time` is still checked with `--no-timing` or `--fires`, and then has no effect. Nor has
   `--no-timing` with `--fires`.

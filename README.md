@@ -111,6 +111,10 @@ digits, up to 2^64 - 1.
   timers that are left at the end still fire.
 - A cancel stops its name's latest timer, unless that has fired. So it may be in time for one
   approach and too late for the other. Setting a name again cancels it first.
+- A cancel is unmatched if no earlier line set its name, even as a missed timer. It stops nothing,
+  and may be a slip in the name, so the heading counts each one.
+- The heading gives its counts in this order, and leaves out any that's 0:
+  `1,200 timers from the trace, 1,003 set late, 40 missed, 2 unmatched cancels`.
 - A canceled timer leaves its group in the tree, whose window doesn't widen again. A group with no
   timers left is gone.
 - Only timers that fire cause wakeups, in `unmerged` too. For `fewest`, a schedule may hold a timer

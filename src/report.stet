@@ -37,8 +37,14 @@ fn heading(shape: Shape) -> Text {
 }
 
 fn trace_heading(trace: Trace) -> Text {
+  unmatched = trace.unmatched_cancels
+  counts = [
+    (trace.late_count(), "set late"),
+    (trace.missed_count(), "missed"),
+    (unmatched, if unmatched == 1 { "unmatched cancel" } else { "unmatched cancels" }),
+  ]
   var line = "{timer_count(trace.set_count())} from the trace"
-  for (count, words) in [(trace.late_count(), "set late"), (trace.missed_count(), "missed")] {
+  for (count, words) in counts {
     if count > 0 { line.add(", {count.with_commas()} {words}") }
   }
 

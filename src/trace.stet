@@ -55,6 +55,7 @@ pub type Trace {
   pub readonly cancels: List<Cancel> = [],
   pub readonly now: u64 = 0,  // the time of the latest event
   has_cancel: List<Bool> = [],
+  pub readonly unmatched_cancels: Size = 0,
 
   // The sets' names, end to end, since there may be millions.
   names: List<u8> = [],
@@ -134,6 +135,9 @@ pub fn Trace.cancel(edit self, timer: Size) {
   @has_cancel[timer] = true
   @cancels.push(Cancel { timer, at: @now, sets_before: @timers.size })
 }
+
+// Counts a cancel of a name that no earlier line set.
+pub fn Trace.add_unmatched_cancel(edit self) { @unmatched_cancels += 1 }
 
 // Each timer fires when it's due, unless it's canceled by then.
 pub spec fn outcomes(cancels: [Cancel], due: [u64]) -> [u64?] {

@@ -43,7 +43,7 @@ fn TraceReader.add_event(edit self, fields: [[u8]]) {
   } else if event == "cancel" {
     [_, _, name] = fields else fail Problem.cancel_fields
     @advance(at)
-    if @latest_timers.get(name) is some(some(timer)) { @trace.cancel(timer) }
+    @cancel(name)
   } else {
     fail Problem.unknown_event
   }
@@ -59,6 +59,14 @@ fn TraceReader.set(edit self, name: [u8], timer: Timer) {
   number: Size? = if @trace.would_miss(timer) { none } else { @trace.timers.size }
   if @latest_timers.put(copy name, number) is some(some(earlier)) { @trace.cancel(earlier) }
   @trace.set(name, timer)
+}
+
+fn TraceReader.cancel(edit self, name: [u8]) {
+  match @latest_timers.get(name) {
+    some(some(timer)) => @trace.cancel(timer)
+    some(none) => {}  // A missed set stays missed.
+    none => @trace.add_unmatched_cancel()
+  }
 }
 
 fn parse_timer(deadline_field: [u8], slack_field: [u8]) -> Timer {
