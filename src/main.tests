@@ -260,6 +260,20 @@ test "a trace is timed, in either layout" with scenarios {
   })
 }
 
+test "the timings' title says which size of timer was timed" with scenarios {
+  day = 86_400_000_000_000
+  (arguments, input, bytes) = each(
+    ("--timers 10 --span 4h", "", 8),
+    ("--timers 10 --span 5h", "", 16),
+    ("--trace -", "0 set a 100 1000000", 8),
+    ("--trace -", "{day} set a {day + 100} 1000000", 16),
+  )
+  with_tool(() => {
+    expect run_command(arguments, input: input).stdout
+      .contains("\nNanoseconds per timer ({bytes}-byte timers)\n")
+  })
+}
+
 test "there's no ratio if the tree has no wakeups" with scenarios {
   (input, row) = each(
     ("0 set a 10 5\n10 cancel a\n", "trace         0         0     0       0              -"),
