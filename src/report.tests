@@ -234,3 +234,22 @@ test "a load's report names its order, which only changes the tree's wakeups" (
   expect bench.measure_trace(trace, none).wakeups
     == WakeupCounts { ..rows[0].wakeups, tree: rows[0].wakeups.fewest }
 }
+
+type Bits = Int where 0 <= it <= 62
+
+test "timers take 8 bytes just if a deadline's and a slack's bits add up to 64 at most" (
+  deadline_bits: Bits,
+  any_slack_bits: Bits,
+) {
+  // The last two are on either side of the limit, where that can be reached.
+  slack_bits = min(each(Int(any_slack_bits), 64 - deadline_bits, 65 - deadline_bits), 62)
+  (span, slack) = (1 << deadline_bits, (1 << slack_bits) - 1)
+  title =
+    "Nanoseconds per timer ({if deadline_bits + slack_bits <= 64 { 8 } else { 16 }}-byte timers)"
+
+  shape = Shape { timers: 1, span, min_slack: 0, max_slack: slack, seed: 1 }
+  expect text(shape, bench.measure([:uniform], shape, 1ms)).lines()[6] == title
+
+  trace = trace_of("0 set a {span - 1} 0\n0 set b 0 {slack}")
+  expect trace_text(trace, bench.measure_trace(trace, 1ms)).lines()[6] == title
+}
