@@ -30,6 +30,7 @@ window ends before its AT is missed.
 13. Accepting late timers changes no wakeup or fire time of a trace that has none.
 14. A missed set leaves every count of wakeups, and every other timer's fire times, as a cancel of
     its name would.
+15. The timer size that the report names is the one that was timed.
 
 ## Other rules
 - A window fits in 64 bits. No options can generate a timer whose deadline plus its slack doesn't,

@@ -29,7 +29,7 @@ on the machine.
     patchy      100,000    25,042  18,308  15,597           1.37
     uniform     100,000    36,831  25,782  23,022           1.43
 
-    Nanoseconds per timer
+    Nanoseconds per timer (8-byte timers)
     load       rounding  spread   tree  spread  rounding is
     bursty         0.47    4.2%  12.65    4.1%  26.94x faster
     clustered      0.47    2.8%  11.21    3.8%  23.91x faster
@@ -61,7 +61,8 @@ on the machine.
   branches, and its timing can be up to a third lower than it would be on new timers.
 - `spread` only covers one run. The shorter `--time` is, the more a busy moment can shift a row.
 - A timer takes 8 bytes if the span's and the largest slack's bits add up to 64 at most, as for four
-  hours and 1ms. Otherwise it takes 16, and both approaches are slower.
+  hours and 1ms. Otherwise it takes 16, and both approaches are slower, which can halve the ratio.
+  The table's title says which size was timed.
 - `--no-timing` skips the timing, and ends the report after the wakeups.
 - Each load has 100 bursts. They fill 0.1% of the span in `bursty`, 1% in `clustered`, 10% in
   `loose`, 50% in `patchy` and all of it in `uniform`.

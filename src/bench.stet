@@ -20,8 +20,8 @@ spec fn WakeupCounts.are_for(self, timers: [Timer]) -> Bool {
 }
 
 // How long each approach takes to give all of a load's timers their fire times, in each of the
-// rounds that they shared.
-pub data Timings { rounding: timing.Case, tree: timing.Case }
+// rounds that they shared, and the size of the timers that they were given.
+pub data Timings { rounding: timing.Case, tree: timing.Case, timer_bytes: Size }
   where rounding.samples_ns.size == tree.samples_ns.size
 
 pub data Measurement { name: Text, wakeups: WakeupCounts, timings: Timings? }
@@ -119,7 +119,7 @@ fn time_both<L: Layout>(layout: L, timers: [L.Packed], time_per_case: Duration) 
   proved require timers.size <= L.max_index
 
   var tree_wakeups: Size = 0
-  timings = time_in_turns(timers, timers.size, time_per_case, (approach, batch) => {
+  timings = time_in_turns(timers, timers.size, L.timer_bytes, time_per_case, (approach, batch) => {
     claim approach.gives(unpacked(layout, batch), result)
     claim Approach.fire_times.calls.size == 1
 
@@ -178,7 +178,7 @@ fn time_trace_in<L: Layout>(layout: L, trace: Trace, time_per_case: Duration) ->
   // Packing loses nothing, so the timed timers are the counted ones.
   prove unpacked(layout, timers) == trace.timers
   packed = PackedTrace<L> { layout, timers, cancels: trace.cancels }
-  time_in_turns(packed, timers.size, time_per_case, (approach, batch) => {
+  time_in_turns(packed, timers.size, L.timer_bytes, time_per_case, (approach, batch) => {
     claim approach.replays(unpacked(batch.layout, batch.timers), batch.cancels, result)
     claim Approach.due_times.calls.size == 1
 
@@ -197,6 +197,7 @@ const min_turn = 100us
 fn time_in_turns<T: Copy>(
   timers: T,
   timer_count: Size,
+  timer_bytes: Size,
   time_per_case: Duration,
   fire_times: fn(Approach, T) -> List<u64>,
 ) -> Timings {
@@ -221,5 +222,6 @@ fn time_in_turns<T: Copy>(
   Timings {
     rounding: report.get(Approach.rounding.name) else panic("rounding was timed"),
     tree: report.get(Approach.tree.name) else panic("the tree was timed"),
+    timer_bytes,
   }
 }

@@ -52,7 +52,7 @@ WorkClock is FineClock {
 // The timings, if every pass over the timers takes this long.
 fn steady_timings(time: Duration, rounding_ns: Int, tree_ns: Int, read_ns: Int = 1) -> Timings {
   with FineClock = WorkClock { read_ns } {
-    time_in_turns([0], 1, time, (approach, _) => {
+    time_in_turns([0], 1, 8, time, (approach, _) => {
       FineClock.work(if approach is :rounding { rounding_ns } else { tree_ns })
       [0]
     })
@@ -121,7 +121,7 @@ fn WorkClock.make_pass(edit self, approach: Approach, times: PassTimes) {
 fn check_turns(time_ms: TimeMs, rounding_ms: PassTimes, tree_ms: PassTimes) {
   timers = [3, 1, 2]
   (timings, all_turns) = with FineClock = WorkClock {} {
-    timed = time_in_turns(timers, timers.size, time_ms * 1ms, (approach, batch) => {
+    timed = time_in_turns(timers, timers.size, 8, time_ms * 1ms, (approach, batch) => {
       expect batch == timers
       FineClock.make_pass(approach, if approach is :rounding { rounding_ms } else { tree_ms })
       [0, 0, 0]

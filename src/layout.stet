@@ -6,6 +6,7 @@ import ./timer { Timer }
 pub trait Layout: Plain {
   type Packed: Plain
   type Index: Plain
+  const timer_bytes: Size  // the size of a Packed
 
   // The latest deadline and the largest slack that it can hold.
   spec max_deadline(self) -> Int
@@ -50,6 +51,7 @@ pub spec fn unpacked<L: Layout>(layout: L, timers: [L.Packed]) -> [Timer] {
 pub data Wide {}
 
 pub Wide is Layout {
+  timer_bytes = 16
   spec fn max_deadline(self) -> Int { u64.max_value() }
   spec fn max_slack(self) -> Int { u64.max_value() }
   inline fn pack(self, timer: Timer) -> Timer { timer }
@@ -80,6 +82,8 @@ pub fn Narrow.fitting(timers: Size, max_deadline: u64, max_slack: u64) -> Narrow
 }
 
 pub Narrow is Layout {
+  timer_bytes = 8
+
   spec fn max_deadline(self) -> Int { u64.max_value() >> @slack_bits }
   spec fn max_slack(self) -> Int { (u64(1) << @slack_bits) - 1 }
 

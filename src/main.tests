@@ -16,7 +16,7 @@ test "the report has a row for each load" with scenarios {
     patchy        2,000       587   384     347           1.53
     uniform       2,000       739   520     456           1.42
 
-    Nanoseconds per timer
+    Nanoseconds per timer (8-byte timers)
     load       rounding  spread  tree  spread  rounding is
     bursty         0.00    0.0%  0.00    0.0%  too short to tell
     clustered      0.00    0.0%  0.00    0.0%  too short to tell
@@ -39,7 +39,7 @@ test "chosen loads run once each, from bursty to uniform" with scenarios {
     bursty          1         1     1       1           1.00
     uniform         1         1     1       1           1.00
 
-    Nanoseconds per timer
+    Nanoseconds per timer (8-byte timers)
     load     rounding  spread  tree  spread  rounding is
     bursty       0.00    0.0%  0.00    0.0%  too short to tell
     uniform      0.00    0.0%  0.00    0.0%  too short to tell
@@ -242,6 +242,7 @@ test "a trace's report counts the sets, and only the wakeups of timers that fire
 }
 
 test "a trace is timed, in either layout" with scenarios {
+  (deadline, bytes) = each((u64(20), 8), (u64.max_value() - 5, 16))
   expected = """
     2 timers from the trace
 
@@ -249,12 +250,12 @@ test "a trace is timed, in either layout" with scenarios {
     load   unmerged  rounding  tree  fewest  rounding/tree
     trace         1         1     1       1           1.00
 
-    Nanoseconds per timer
+    Nanoseconds per timer ({bytes}-byte timers)
     load   rounding  spread  tree  spread  rounding is
     trace      0.00    0.0%  0.00    0.0%  too short to tell
 
     """
-  input = "0 set a 10 5\n1 set a {each(u64(20), u64.max_value() - 5)} 5\n"
+  input = "0 set a 10 5\n1 set a {deadline} 5\n"
   with_tool(() => {
     expect run_command("--trace -", input: input) == CommandResult { stdout: expected }
   })
@@ -392,7 +393,7 @@ test "the report counts the late sets, and no wakeup for one before it's set" wi
     """
   timings = """
 
-    Nanoseconds per timer
+    Nanoseconds per timer (8-byte timers)
     load   rounding  spread  tree  spread  rounding is
     trace      0.00    0.0%  0.00    0.0%  too short to tell
 

@@ -17,8 +17,11 @@ pub fn trace_text(trace: Trace, measurement: Measurement) -> Text {
 
 fn with_tables(first_line: Str, measurements: [Measurement], timers: Int) -> Text {
   var sections: List<Text> = ["{first_line}\n", "Wakeups\n{wakeup_table(measurements)}"]
-  if measurements.any(measurement => measurement.timings is not none) {
-    sections.push("Nanoseconds per timer\n{timing_table(measurements, timers)}")
+
+  // Every row is timed if any is, and all on timers of one size.
+  if measurements.first()?.timings is some(timings) {
+    title = "Nanoseconds per timer ({timings.timer_bytes}-byte timers)"
+    sections.push("{title}\n{timing_table(measurements, timers)}")
   }
 
   sections.join("\n")

@@ -11,6 +11,7 @@ fn measured(load: Load, rounding_ns: List<F64>, tree_ns: List<F64>) -> Measureme
     timings: Timings {
       rounding: timing.Case { name: "rounding", samples_ns: rounding_ns },
       tree: timing.Case { name: "tree", samples_ns: tree_ns },
+      timer_bytes: 8,
     },
   }
 }
@@ -27,7 +28,7 @@ test "each figure is in its own column, and times are for one timer" {
     bursty      2,000     1,500  1,200   1,000           1.25
     uniform     2,000     1,500  1,200   1,000           1.25
 
-    Nanoseconds per timer
+    Nanoseconds per timer (8-byte timers)
     load     rounding  spread   tree  spread  rounding is
     bursty       1.50    0.0%  30.00   20.0%  20.00x faster
     uniform     30.00   20.0%   1.50    0.0%  20.00x slower
