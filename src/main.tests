@@ -98,15 +98,17 @@ table Mistake    | arguments: Str                             | message: Str {
   no_unit        | "--span 5"                                 | "--span isn't valid"
   huge_slack     | "--max-slack 9223372036854775808ns"        | "--max-slack isn't valid"
   negative_slack | "--min-slack -1ns"                         | "--min-slack can't be negative"
-  crossed_slack  | "--min-slack 2ms --max-slack 1ms"          | "--min-slack is above --max-slack"
+  crossed_slack  | "--min-slack 2ms --max-slack 1ms"          | "--min-slack (2ms) is above --max-slack (1ms)"
   no_time        | "--time 0s"                                | "--time must be above 0"
   large_no_time  | "--timers 1000000 --span 100s --time 0s"   | "--time must be above 0"
-  negative_time  | "--timers 2000000 --span 200s --time -1ms" | "--time has to be a length of time, such as 250ms, 30s or 1h30m"
+  negative_time  | "--timers 2000000 --span 200s --time -1ms" | "--time must be above 0"
   no_time_unit   | "--load loose --time 500"                  | "--time has to be a length of time, such as 250ms, 30s or 1h30m"
+  fine_time      | "--time 1500ns"                            | "--time has to be whole microseconds"
   time_no_timers | "--timers 0 --time 1ms"                    | "--timers must be 1 to 281474976710656"
   unknown_load   | "--load x"                                 | "--load has to be one of bursty, clustered, loose, patchy, uniform"
-  low_max_slack  | "--max-slack 49us"                         | "--min-slack is above --max-slack"
-  high_min_slack | "--min-slack 1001us"                       | "--min-slack is above --max-slack"
+  low_max_slack  | "--max-slack 49us"                         | "--min-slack (50µs by default) is above --max-slack (49µs)"
+  high_min_slack | "--min-slack 1001us"                       | "--min-slack (1.001ms) is above --max-slack (1ms by default)"
+  only_max_slack | "--max-slack 10us"                         | "--min-slack (50µs by default) is above --max-slack (10µs)"
   only_fires     | "--fires"                                  | "--fires needs --trace"
   trace_load     | "--trace - --load loose"                   | "--load can't be used with --trace"
   trace_timers   | "--timers 100000 --trace -"                | "--timers can't be used with --trace"
