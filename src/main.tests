@@ -127,6 +127,59 @@ test "a wrong option is refused" with scenarios {
   })
 }
 
+// What the tool says to a quick run with these options, which is nothing if it accepts them.
+fn expect_refusal(options: Str, message: Str?) {
+  with_tool(() => {
+    result = run_command("--timers 1 --load uniform --no-timing {options}")
+    expect (result.exit_code, result.stderr) == match message {
+      some(words) => (2, "slack-bench: {words} (see --help)\n")
+      none => (0, "")
+    }
+  })
+}
+
+test "any length of time is accepted for --time, or refused for what's wrong with it" (
+  micros: i8,
+  extra_ns: u8,
+) with scenarios {
+  ns = 1000 * Int(micros) + each(0, Int(extra_ns))
+  (sign, whole, fraction) = (if ns < 0 { "-" } else { "" }, ns.abs() / 1000, ns.abs() % 1000)
+  option = each(
+    "--time {ns}ns",
+    "--time 1s --time={sign}{whole}.{fraction.zero_pad(3)}us",
+    "--time={sign}PT0.{ns.abs().zero_pad(9)}S",
+  )
+  message: Str? = if ns <= 0 {
+    "--time must be above 0"
+  } else if fraction != 0 {
+    "--time has to be whole microseconds"
+  } else {
+    none
+  }
+
+  expect_refusal(option, message)
+}
+
+test "--time may be written in days, with longer units, or in ISO 8601" with scenarios {
+  expect_refusal("--time {each("1d", "1w2d", "1min", "PT1S", "+1ms", "3000000h")}", none)
+}
+
+test "crossed slacks are both shown, and so is which was left at its default" (
+  least_us: u8?,
+  most_us: u8?,
+) with scenarios {
+  var options = List<Text>()
+  if least_us is some(us) { options.push("--min-slack {10 * Int(us)}us") }
+  if most_us is some(us) { options.push("--max-slack {10 * Int(us)}us") }
+  least = least_us.map(us => NanoDuration.of(Int(us) * 10us))
+  most = most_us.map(us => NanoDuration.of(Int(us) * 10us))
+  least_text = least.map(time => "{time}") else "50µs by default"
+  most_text = most.map(time => "{time}") else "1ms by default"
+  message = "--min-slack ({least_text}) is above --max-slack ({most_text})"
+  is_crossed = (least_us else 5) > (most_us else 100)
+  expect_refusal(options.join(" "), if is_crossed { some(message[..]) } else { none })
+}
+
 // The times in the help's sentence "Write a time as …".
 fn suggested_times(help: Str) -> List<Text> {
   (_, some(rest)) = help.cut_text("Write a time as ") else panic("the help suggests some times")
