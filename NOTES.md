@@ -45,7 +45,8 @@ window ends before its AT is missed.
 - Deadlines are from 0 up to, but not including, `--span`. Each slack is drawn evenly from
   `--min-slack` to `--max-slack`, both included.
 - The span and the slacks are whole nanoseconds below 2^63. A fraction of a nanosecond is dropped.
-- `--time` is whole microseconds. A fraction of one is refused.
+- `--time` is whole microseconds. A fraction of one is refused, with that as the reason.
+- If `--min-slack` is above `--max-slack`, the message shows both, and says if one is a default.
 - Loads are reported once each, from bursty to uniform, however `--load` names them. Leaving one
   out doesn't change another's timers.
 - Loads are timed one after another, never side by side.

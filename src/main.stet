@@ -3,6 +3,7 @@
 import cli
 import cores
 import io
+import system
 import time { NanoDuration }
 import ./bench
 import ./fires { Fires }
@@ -38,7 +39,6 @@ data Options {
     trace is not none or not fires, "--fires needs --trace",
     span_ns(span) > 0, "--span must be above 0",
     min_slack_ns(min_slack) >= 0, "--min-slack can't be negative",
-    min_slack_ns(min_slack) <= max_slack_ns(max_slack), "--min-slack is above --max-slack",
     time > 0s, "--time must be above 0"
 
 Options is cli.Cli {
@@ -54,14 +54,25 @@ fn span_ns(given: NanoDuration?) -> Int { (given else NanoDuration.of(10s)).ns }
 fn min_slack_ns(given: NanoDuration?) -> Int { (given else NanoDuration.of(50us)).ns }
 fn max_slack_ns(given: NanoDuration?) -> Int { (given else NanoDuration.of(1ms)).ns }
 
+// The slacks are compared here, since the message of a `where` can't show them.
 fn Options.shape(self) -> Shape {
+  (min_slack, max_slack) = (min_slack_ns(@min_slack), max_slack_ns(@max_slack))
+  if min_slack > max_slack {
+    (least, most) = (slack_text(min_slack, @min_slack), slack_text(max_slack, @max_slack))
+    fail cli.invalid("slack-bench", "--min-slack ({least}) is above --max-slack ({most})")
+  }
+
   Shape {
     timers: @timers else 100_000,
     span: span_ns(@span),
-    min_slack: min_slack_ns(@min_slack),
-    max_slack: max_slack_ns(@max_slack),
+    min_slack,
+    max_slack,
     seed: @seed else 1,
   }
+}
+
+fn slack_text(ns: Int, given: NanoDuration?) -> LogLine {
+  system.unquoted_line("{NanoDuration { ns }}{if given is none { " by default" } else { "" }}")
 }
 
 fn Options.includes(self, load: Load) -> Bool { @load.is_empty() or @load.has(load) }
@@ -72,14 +83,23 @@ fn Options.time_per_case(self) -> Duration? {
 
 fn main() -> u8 {
   cores.use_huge_pages()
-  options = cli.read<Options>("slack-bench") catch e { return cli.report(e) }
+  options = cli.read<Options>("slack-bench") catch e { return cli.report(with_real_reason(e)) }
   if options.trace is some(file) { return run_trace(file.path(), options) }
 
-  shape = options.shape()
+  shape = options.shape() catch e { return cli.report(e) }
   chosen = Load.all.filter(load => options.includes(load))
   measurements = bench.measure(chosen, shape, options.time_per_case())
   io.write_stdout(report.text(shape, measurements)) catch e { return report_lost(e) }
   0
+}
+
+// std/cli refuses a --time that's negative or has a fraction of a microsecond, but says that it
+// isn't a length of time.
+fn with_real_reason(take e: cli.Error) -> cli.Error {
+  (:bad_duration, some(position)) = (e.reason, e.position) else return e
+  length = time.parse_duration(Env.args()[position].trim_prefix("--time=")) else return e
+  if length < 0s { return cli.invalid("slack-bench", "--time must be above 0") }
+  cli.invalid("slack-bench", "--time has to be whole microseconds")
 }
 
 // With no path, it reads standard input.
