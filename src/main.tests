@@ -607,3 +607,21 @@ test "the shape's defaults are the ones that the help gives" with scenarios {
       == "100,000 timers over 10s, with 50µs to 1ms of slack, set in random order (seed 1)"
   })
 }
+
+fn help_for(option: Str) -> Text {
+  help = run_command("--help").stdout
+  line = help.lines().first_where(line => line.starts_with("  {option} ")) else panic("it's listed")
+  "{line}"
+}
+
+test "the help says that - is only standard input" with scenarios {
+  with_tool(() => {
+    expect help_for("--trace").ends_with("(- for standard input)")
+  })
+}
+
+test "the help doesn't promise --time to both approaches" with scenarios {
+  with_tool(() => {
+    expect help_for("--time").contains("the faster may get much less")
+  })
+}
