@@ -625,3 +625,31 @@ test "the help doesn't promise --time to both approaches" with scenarios {
     expect help_for("--time").contains("the faster may get much less")
   })
 }
+
+// std/cli adds words of its own, which only show up here.
+test "the whole help is as it's meant to be" with scenarios {
+  expected = """
+    usage: slack-bench [options]
+    Compares two ways to make nearby timers fire together: rounding each expiry to a coarse
+    boundary, and merging overlapping windows in a tree. Write a time as 50us, 1.5ms or 10s.
+    The span and the slacks can be as fine as 1ns, and --time as fine as 1us.
+    Generated timers are set in random order. Of the wakeups, order changes only the tree's:
+    in order of deadline, with no cancels, they equal fewest.
+    Each line of a trace is "AT set NAME DEADLINE SLACK" or "AT cancel NAME", in nanoseconds.
+      --load NAME       run only this load (one of bursty, clustered, loose, patchy, uniform) (can be repeated)
+      --timers N        how many timers each load has (100000 by default) (1 to 281474976710656)
+      --span TIME       the time that the deadlines are spread over (10s by default)
+      --min-slack TIME  the least slack that a timer has (50µs by default)
+      --max-slack TIME  the most slack that a timer has (1ms by default)
+      --seed N          the same seed gives the same timers (1 by default)
+      --time TIME       stop timing a load once either approach has had this long, so the faster may get much less (500ms by default)
+      --no-timing       only count the wakeups
+      --trace FILE      replay this trace in place of the loads (- for standard input)
+      --fires           list the trace's fire times in place of the report
+      -h, --help
+
+    """
+  with_tool(() => {
+    expect run_command(each("--help", "-h")) == CommandResult { stdout: expected }
+  })
+}
