@@ -25,10 +25,11 @@ data Options {
   min_slack: NanoDuration?,  // the least slack that a timer has (50µs by default)
   max_slack: NanoDuration?,  // the most slack that a timer has (1ms by default)
   seed: u64?,                // the same seed gives the same timers (1 by default)
-  time: Duration = 500ms,    // how long to time each approach on each load
-  no_timing: Bool,           // only count the wakeups
-  trace: cli.FileOrDash?,    // replay this trace in place of the loads
-  fires: Bool,               // list the trace's fire times in place of the report
+  // stop timing a load once either approach has had this long, so the faster may get much less
+  time: Duration = 500ms,
+  no_timing: Bool,         // only count the wakeups
+  trace: cli.FileOrDash?,  // replay this trace in place of the loads
+  fires: Bool,             // list the trace's fire times in place of the report
 }
   where trace is none or load.is_empty(), "--load can't be used with --trace",
     trace is none or timers is none, "--timers can't be used with --trace",
@@ -83,13 +84,25 @@ fn Options.time_per_case(self) -> Duration? {
 
 fn main() -> u8 {
   cores.use_huge_pages()
-  options = cli.read<Options>("slack-bench") catch e { return cli.report(with_real_reason(e)) }
+  options = cli.read<Options>("slack-bench", prints_help: false) catch e {
+    return if e.reason is :help { print_help(e.help) } else { cli.report(with_real_reason(e)) }
+  }
+
   if options.trace is some(file) { return run_trace(file.path(), options) }
 
   shape = options.shape() catch e { return cli.report(e) }
   chosen = Load.all.filter(load => options.includes(load))
   measurements = bench.measure(chosen, shape, options.time_per_case())
   io.write_stdout(report.text(shape, measurements)) catch e { return report_lost(e) }
+  0
+}
+
+// std/cli describes - in the same words for every FileOrDash, but a trace is only read.
+fn print_help(lines: [LogLine]) -> u8 {
+  for line in lines {
+    Console.print(line.replace("standard input or output", "standard input"))
+  }
+
   0
 }
 
