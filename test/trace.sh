@@ -18,7 +18,7 @@ awk 'function below(n) { state = state * 48271 % 2147483647; return state % n }
 "$PROGRAM" --trace server > report
 sed -n 1,5p report > counts
 diff - counts <<'END'
-1,600,375 timers from the trace
+1,600,375 timers from the trace, 4,908 unmatched cancels
 
 Wakeups
 load   unmerged  rounding     tree  fewest  rounding/tree
@@ -61,7 +61,7 @@ awk 'function below(n) { state = state * 48271 % 2147483647; return state % n }
 "$PROGRAM" --trace behind > report
 sed -n 1,5p report > counts
 diff - counts <<'END'
-1,600,375 timers from the trace, 533,474 set late
+1,600,375 timers from the trace, 533,474 set late, 43 unmatched cancels
 
 Wakeups
 load    unmerged  rounding     tree   fewest  rounding/tree
@@ -74,6 +74,34 @@ grep ' set ' behind | paste -d ' ' - fires | awk '
   function is_wrong(time) { return time != "canceled" && (time < $1 || time < $4 || time > $4 + $5) }
   $3 != $6 || $4 != $7 || $5 != $8 || is_wrong($9) || is_wrong($10) { print "wrong:", $0; exit 1 }
 '
+
+# Repeating timers on a loop that's so far behind that most sets are missed. A few cancels misspell
+# their names.
+awk 'function below(n) { state = state * 48271 % 2147483647; return state % n }
+  BEGIN {
+    state = 1; now = 1000000
+    for (i = 0; i < 2000000; i++) {
+      now += below(3000); name = "tick" below(200)
+      if (below(5) == 0) { printf "%.0f cancel %s\n", now, below(100) ? name : toupper(name); continue }
+      printf "%.0f set %s %.0f %d\n", now, name, now - 1000000 + below(1300000), below(200000)
+    }
+  }' > overdue
+
+# The heading has the counts that awk finds.
+"$PROGRAM" --trace overdue > report
+awk '
+  $2 == "set" { sets += 1; late += $4 < $1; missed += $4 + $5 < $1; was_set[$3] = 1 }
+  $2 == "cancel" && !($3 in was_set) { unmatched += 1 }
+  END { print sets, "timers from the trace", late, "set late", missed, "missed", unmatched, "unmatched cancels" }
+' overdue > counts
+sed -n 1p report | tr -d , | diff counts -
+
+# With a cancel in place of each missed set, the wakeups and the other fire times are the same.
+awk '$2 == "set" && $4 + $5 < $1 { print $1, "cancel", $3; next } { print }' overdue > repaired
+sed -n 3,5p report > counts
+"$PROGRAM" --trace repaired --no-timing | sed -n 3,5p | diff counts -
+"$PROGRAM" --trace overdue --fires | grep -v ' missed missed$' > fires
+"$PROGRAM" --trace repaired --fires | cmp fires -
 
 # This fills a large tree and empties it, and then re-arms a timer that spans all that it held. That
 # would take minutes if each search had to pass the empty leaves.
