@@ -4,7 +4,7 @@ import ./approach { Approach }
 import ./budget { Budget }
 import ./coalescing
 import ./fires { Fires, wakeups_for }
-import ./layout { Layout, Wide, holds, unpacked }
+import ./layout { Layout, Narrow, Wide, holds, unpacked }
 import ./loads { Load, Loads, Shape }
 import ./timer { Timer, are_in_order }
 import ./trace { Cancel, Trace, are_cancels_for, outcomes }
@@ -40,6 +40,14 @@ pub fn measure(chosen: [Load], shape: Shape, time_per_case: Duration?) -> List<M
     none => are_rows_for(result, chosen, loads.draw(Wide {}, shape))
   }
 
+  // No pass is over timers of another size than the one that's named.
+  claim every row in result {
+    if row.timings is some(timings) {
+      (timings.timer_bytes == 8 and Approach.fire_times<Wide> never called)
+        or (timings.timer_bytes == 16 and Approach.fire_times<Narrow> never called)
+    }
+  }
+
   narrow = shape.narrow_layout() else return measure_in(Wide {}, chosen, shape, time_per_case)
   measure_in(narrow, chosen, shape, time_per_case)
 }
@@ -54,6 +62,9 @@ fn measure_in<L: Layout>(
 ) -> List<Measurement> {
   proved require shape.fits(layout)
   claim are_rows_for(result, chosen, loads.draw(layout, shape))
+  claim every row in result {
+    if row.timings is some(timings) { timings.timer_bytes == L.timer_bytes }
+  }
 
   all_counts = count_wakeups(layout, chosen, shape)
   var rows = List<Measurement>()
@@ -75,6 +86,7 @@ fn measure_load<L: Layout>(
 ) -> Measurement {
   proved require counts.are_for(unpacked(layout, timers)) and timers.size <= L.max_index
   claim result.name == load.name and result.wakeups.are_for(unpacked(layout, timers))
+  claim if result.timings is some(timings) { timings.timer_bytes == L.timer_bytes }
 
   time = time_per_case else {
     tree = coalescing.schedule(layout, timers).wakeups
@@ -138,6 +150,12 @@ pub fn measure_trace(trace: Trace, time_per_case: Duration?) -> Measurement {
   claim fires.is_fewest(result.wakeups.fewest, trace)
   claim result.wakeups.fewest
     <= min(result.wakeups.unmerged, min(result.wakeups.rounding, result.wakeups.tree))
+
+  // No pass is over timers of another size than the one that's named.
+  claim if result.timings is some(timings) {
+    (timings.timer_bytes == 8 and Approach.due_times<Wide> never called)
+      or (timings.timer_bytes == 16 and Approach.due_times<Narrow> never called)
+  }
 
   Measurement {
     name: "trace",

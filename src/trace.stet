@@ -106,11 +106,11 @@ pub fn Trace.set(edit self, name: [u8], timer: Timer) {
     @requests == old @requests + [request]
   }
 
-  position = @set_count()
+  (position, is_missed) = (@set_count(), @would_miss(timer))
   @sets = proof_only(@sets + [request])
   @names.extend(name)
   @name_ends.push(@names.size)
-  if @would_miss(timer) {
+  if is_missed {
     @missed_sets[position] = timer
     return
   }
@@ -137,7 +137,11 @@ pub fn Trace.cancel(edit self, timer: Size) {
 }
 
 // Counts a cancel of a name that no earlier line set.
-pub fn Trace.add_unmatched_cancel(edit self) { @unmatched_cancels += 1 }
+pub fn Trace.add_unmatched_cancel(edit self) {
+  claim @sets == old @sets and @timers == old @timers and @cancels == old @cancels
+
+  @unmatched_cancels += 1
+}
 
 // Each timer fires when it's due, unless it's canceled by then.
 pub spec fn outcomes(cancels: [Cancel], due: [u64]) -> [u64?] {
