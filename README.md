@@ -113,7 +113,8 @@ digits, up to 2^64 - 1.
 - A cancel stops its name's latest timer, unless that has fired. So it may be in time for one
   approach and too late for the other. Setting a name again cancels it first.
 - A cancel is unmatched if no earlier line set its name, even as a missed timer. It stops nothing,
-  and may be a slip in the name, so the heading counts each one.
+  and may be a slip in the name, so the heading counts each one. A trace that starts while timers
+  are pending can have some too.
 - The heading gives its counts in this order, and leaves out any that's 0:
   `1,200 timers from the trace, 1,003 set late, 40 missed, 2 unmatched cancels`.
 - A canceled timer leaves its group in the tree, whose window doesn't widen again. A group with no
@@ -136,7 +137,7 @@ and its DEADLINE plus its SLACK can't be above 2^64 - 1. `--trace` can't be used
 `--timers`, `--span`, `--min-slack`, `--max-slack` or `--seed`.
 
 Five million lines of a server's timeouts take about 5 seconds and 360 MB. With a new name on every
-line, they take about 7 seconds and 500 MB. If every set is late, add about 220 MB.
+line, they take about 7 seconds and 550 MB. If every set is late, add about 220 MB.
 
 ### Late timers
 A timer is late if its DEADLINE is before its AT. It's already due, so its window opens at its AT.
@@ -188,6 +189,8 @@ These are proved of the functions that the program runs, whether a timer takes 8
 - Generating and counting them can't panic.
 
 **A trace,** for any that's accepted, once it has been read:
+- A set is missed just if its DEADLINE plus its SLACK is below its AT. It gets no timer, so it has
+  no fire time and is in no count of wakeups. Every other set gets one, and the rest is about those.
 - Under either approach, no timer fires before it's set, before its DEADLINE, or after that plus
   its SLACK.
 - A late timer's window is from its AT to its DEADLINE plus its SLACK, and any other timer is
@@ -202,11 +205,13 @@ These are proved of the functions that the program runs, whether a timer takes 8
 - `unmerged` is the number of different times at which a window opens, among the timers that aren't
   canceled by then.
 - Some schedule has `fewest` wakeups, and none has fewer. The other three counts are never below it.
-- The count of late sets is right, and each set's DEADLINE and SLACK are kept as they were given.
+- The counts of all the sets, the late ones and the missed ones are right, and each set's DEADLINE
+  and SLACK are kept as they were given.
 
 **What's timed:** a pass for an approach runs that approach once and the other not at all, and gives
 that approach's fire time to every timer that it's passed. For a trace, the tree's pass follows all
-the cancels that it's passed too.
+the cancels that it's passed too. The size of timer that's kept with the timings is that of every
+timed pass.
 
 ### Where the proofs stop
 - They can't follow timers through extra/timing, so it's only tested that a load or a trace reaches
@@ -214,7 +219,7 @@ the cancels that it's passed too.
   untimed pass with `--no-timing`, and its way back to its row is only tested too.
 - They start once the options and any trace are read, and end before the report or the list is laid
   out. So it's only tested that a cancel finds its name's latest timer, and that setting a name
-  again cancels that timer.
+  again cancels that timer, even if the set is missed.
 - It's only tested that each cancel keeps its place among a trace's sets. A misplaced one could
   change the tree's groups and wakeups, though no timer would fire outside its window.
 - They say nothing about speed, or running out of memory.
@@ -231,14 +236,17 @@ the cancels that it's passed too.
 - That a row's ratio agrees with its two timings, on generated rounds and on real ones.
 - That the tree stays shallow and about half full, if nothing is canceled.
 - Reading a trace, refusing a bad one, its heading, and the lines that `--fires` prints.
+- That a missed set leaves the wakeups and the other fire times as a cancel of its name would.
+- The count of unmatched cancels.
 - That traces with no late timer have the wakeups and fire times that they had before late ones were
   accepted.
 - That in order of deadline, with no cancels, the tree's wakeups equal `fewest`.
 - How much of the span the bursts fill, that every slack is used, and that a seed repeats its timers
   and another changes them.
-- The options, and that each count and timing reaches the right column of the report.
+- The options, their messages and the help.
+- That each count and timing reaches the right column of the report, and the timers' size its title.
 
 The tree is also compared with a model that tries every group, and on larger loads with a sorted
 list. On traces, it's compared with a model that fires each group as time passes it. `fewest` is
 compared with a search of every schedule for small windows, with cancels and without. Both of those
-comparisons include late timers.
+comparisons include late and missed timers.
