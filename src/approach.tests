@@ -17,7 +17,7 @@ test "each approach does its own work, on every timer" {
 }
 
 test "the tree's work on a trace includes its cancels" {
-  cancels = [Cancel { timer: 0, at: 5, sets_before: 1 }]
+  cancels = [Cancel { timer: 0, at: 5, timers_before: 1 }]
   expect Approach.rounding.due_times(Wide {}, timers, cancels) == [16, 16, 40]
   expect Approach.tree.due_times(Wide {}, timers, cancels) == [20, 30, 41]
 }

@@ -7,7 +7,7 @@ import ./layout { Wide }
 import ./replay
 import ./rounding { is_coarsest }
 import ./timer { Timer, is_in_window }
-import ./trace { Request, Trace, is_canceled_by, outcomes }
+import ./trace { SetEvent, Trace, is_canceled_by, outcomes }
 import ./wakeups { deadlines, different }
 
 // Each timer's fire time, or none if it's canceled.
@@ -26,7 +26,7 @@ pub spec fn honors(times: [u64?], trace: Trace) -> Bool {
 }
 
 // No timer fires before it's set, before the deadline that it was given, or beyond its slack.
-spec fn are_timely(times: [u64?], requests: [Request]) -> Bool {
+spec fn are_timely(times: [u64?], requests: [SetEvent]) -> Bool {
   times.size == requests.size and every i in 0..times.size {
     if times[i] is some(time) {
       time >= requests[i].at and is_in_window(requests[i].timer, time)

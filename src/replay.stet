@@ -32,15 +32,15 @@ spec fn Policy.after_cancel(self, cancel: Cancel) -> Policy {
   Policy { windows: @windows.with_item_at(group, no_times()), memberships }
 }
 
-// The groups once this many of the timers have been set, and this many of the cancels are done.
-spec fn policy_after(timers: [Timer], cancels: [Cancel], sets: Int, done: Int) -> Policy {
-  require 0 <= sets <= timers.size, 0 <= done <= cancels.size
-  decreases sets + done
+// The groups once `count` of the timers have been set, and `done` of the cancels have happened.
+spec fn policy_after(timers: [Timer], cancels: [Cancel], count: Int, done: Int) -> Policy {
+  require 0 <= count <= timers.size, 0 <= done <= cancels.size
+  decreases count + done
 
-  if done > 0 and cancels[done - 1].sets_before >= sets {
-    policy_after(timers, cancels, sets, done - 1).after_cancel(cancels[done - 1])
-  } else if sets > 0 {
-    policy_after(timers, cancels, sets - 1, done).after_set(timers[sets - 1])
+  if done > 0 and cancels[done - 1].timers_before >= count {
+    policy_after(timers, cancels, count, done - 1).after_cancel(cancels[done - 1])
+  } else if count > 0 {
+    policy_after(timers, cancels, count - 1, done).after_set(timers[count - 1])
   } else {
     Policy { windows: [], memberships: [] }
   }
@@ -108,7 +108,7 @@ inline fn Replay.set(
 
 inline fn Replay.cancel_next(edit self, cancels: [Cancel], timers: ProofOnly<List<Timer>>) {
   proved require are_cancels_for(cancels, timers) and @is_valid(timers, cancels)
-  proved require @done < cancels.size and cancels[@done].sets_before == @timer_groups.size
+  proved require @done < cancels.size and cancels[@done].timers_before == @timer_groups.size
   claim @is_valid(timers, cancels) and @tree.keeps_guesses(old @tree)
   claim @done == old @done + 1 and @timer_groups == old @timer_groups
   claim never panics
@@ -133,7 +133,7 @@ inline fn Replay.catch_up(edit self, cancels: [Cancel], timers: ProofOnly<List<T
   claim never panics
   claim terminates
 
-  while @done < cancels.size and cancels[@done].sets_before == @timer_groups.size {
+  while @done < cancels.size and cancels[@done].timers_before == @timer_groups.size {
     decreases cancels.size - @done
 
     @cancel_next(cancels, timers)

@@ -4,35 +4,36 @@ import ./span { Span }
 import ./timer { Timer }
 
 // A set as the trace gave it.
-pub data Request { at: u64, timer: Timer }
+pub data SetEvent { at: u64, timer: Timer }
 
-pub spec fn Request.is_late(self) -> Bool { @timer.deadline < @at }
+pub spec fn SetEvent.is_late(self) -> Bool { @timer.deadline < @at }
 
 // It could only fire before it's set, or beyond its slack.
-pub spec fn Request.is_missed(self) -> Bool { @timer.deadline + @timer.slack < @at }
+pub spec fn SetEvent.is_missed(self) -> Bool { @timer.deadline + @timer.slack < @at }
 
 // The timer's own window, less any of it that's before the timer was set.
-pub spec fn Request.window(self) -> Span {
+pub spec fn SetEvent.window(self) -> Span {
   Span {
     start: if @is_late() { @at } else { @timer.deadline },
     end: @timer.deadline + @timer.slack,
   }
 }
 
-// Timers are numbered in the order that they were set, and `sets_before` of them came before this.
-// A missed set has no timer here, so neither number counts it.
-pub data Cancel { timer: Size, at: u64, sets_before: Size }
+// Timers are numbered in the order that they were set, and `timers_before` of them came before
+// this. A missed set has no timer.
+pub data Cancel { timer: Size, at: u64, timers_before: Size }
 
 // The cancels are in order. Each is for its own timer, which has been set by then, and no timer
 // that's set after it is due before it.
 pub spec fn are_cancels_for(cancels: [Cancel], timers: [Timer]) -> Bool {
   (every cancel in cancels {
-    cancel.timer < cancel.sets_before <= timers.size
-      and every later in cancel.sets_before..timers.size { cancel.at <= timers[later].deadline }
+    cancel.timer < cancel.timers_before <= timers.size
+      and every later in cancel.timers_before..timers.size { cancel.at <= timers[later].deadline }
   })
     and every j in 0..cancels.size {
       every i in 0..j {
-        cancels[i].sets_before <= cancels[j].sets_before and cancels[i].timer != cancels[j].timer
+        cancels[i].timers_before <= cancels[j].timers_before
+          and cancels[i].timer != cancels[j].timer
       }
     }
 }
@@ -43,11 +44,11 @@ pub spec fn is_canceled_by(cancels: [Cancel], timer: Int, time: Int) -> Bool {
 }
 
 pub type Trace {
-  pub readonly sets: ProofOnly<List<Request>> = proof_only([]),
+  pub readonly sets: ProofOnly<List<SetEvent>> = proof_only([]),
   missed_sets: Map<Size, Timer> = Map(),  // by position among the sets
 
   // The sets that aren't missed, each of which has a timer.
-  pub readonly requests: ProofOnly<List<Request>> = proof_only([]),
+  pub readonly requests: ProofOnly<List<SetEvent>> = proof_only([]),
 
   // These are what's scheduled, so a late timer's deadline here is the time that it was set.
   pub readonly timers: List<Timer> = [],
@@ -96,7 +97,7 @@ pub fn Trace.would_miss(self, timer: Timer) -> Bool { timer.latest() < @now }
 
 // A late timer is already due, so its window opens now. It still ends where it would have.
 pub fn Trace.set(edit self, name: [u8], timer: Timer) {
-  spec request = Request { at: old @now, timer }
+  spec request = SetEvent { at: old @now, timer }
 
   claim @sets == old @sets + [request] and @cancels == old @cancels
   claim if timer.deadline >= @now { @timers == old @timers + [timer] }
@@ -133,7 +134,7 @@ pub fn Trace.cancel(edit self, timer: Size) {
 
   if @has_cancel[timer] { return }
   @has_cancel[timer] = true
-  @cancels.push(Cancel { timer, at: @now, sets_before: @timers.size })
+  @cancels.push(Cancel { timer, at: @now, timers_before: @timers.size })
 }
 
 // Counts a cancel of a name that no earlier line set.

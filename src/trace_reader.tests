@@ -10,7 +10,7 @@ test "spaces and tabs separate fields, and blank lines and comments are skipped"
 test "a name may have any other bytes in it" {
   name: List<u8> = ['a', each(u8(0), 11, 12, 13, 0xa0, 0xff), 'b']
   trace = trace_of(concat(["0 set ", name, " 1 1\n0 cancel a\n1 cancel ", name]))
-  expect trace.name(0) == name and trace.cancels == [Cancel { timer: 0, at: 1, sets_before: 1 }]
+  expect trace.name(0) == name and trace.cancels == [Cancel { timer: 0, at: 1, timers_before: 1 }]
 }
 
 test "a cancel or another set is for the name's latest timer, which is only canceled once" {
@@ -26,9 +26,9 @@ test "a cancel or another set is for the name's latest timer, which is only canc
     99 set b 99 0
     """
   expect trace_of(text).cancels == [
-    Cancel { timer: 0, at: 3, sets_before: 2 },
-    Cancel { timer: 2, at: 4, sets_before: 3 },
-    Cancel { timer: 1, at: 99, sets_before: 4 },
+    Cancel { timer: 0, at: 3, timers_before: 2 },
+    Cancel { timer: 2, at: 4, timers_before: 3 },
+    Cancel { timer: 1, at: 99, timers_before: 4 },
   ]
 }
 

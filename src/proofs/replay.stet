@@ -29,21 +29,21 @@ spec fn are_placed(
   }
 }
 
-// The sets and the cancels so far are the start of the trace, and the groups are the policy's.
+// The timers and the cancels so far are the start of the trace, and the groups are the policy's.
 spec fn Replay.is_valid(self, timers: [Timer], cancels: [Cancel]) -> Bool {
   opaque
 
   claim if result { @tree.is_valid() and @done <= cancels.size }
 
-  sets = @timer_groups.size
-  if sets > timers.size or @done > cancels.size { return false }
+  count = @timer_groups.size
+  if count > timers.size or @done > cancels.size { return false }
 
-  policy = policy_after(timers, cancels, sets, @done)
+  policy = policy_after(timers, cancels, count, @done)
   @tree.is_valid()
     and @tree.windows == policy.windows
-    and @groups.size <= sets
-    and (every k in 0..@done { cancels[k].sets_before <= sets })
-    and (every k in @done..cancels.size { cancels[k].sets_before >= sets })
+    and @groups.size <= count
+    and (every k in 0..@done { cancels[k].timers_before <= count })
+    and (every k in @done..cancels.size { cancels[k].timers_before >= count })
     and (every g in 0..@groups.size { @groups[g].start <= @tree.layout.max_deadline() })
     and are_counted(@groups, policy)
     and are_placed(timers, cancels[..@done], @timer_groups, @groups, policy.memberships)
@@ -51,7 +51,7 @@ spec fn Replay.is_valid(self, timers: [Timer], cancels: [Cancel]) -> Bool {
 
 // The next event isn't a cancel.
 spec fn Replay.has_caught_up(self, cancels: [Cancel]) -> Bool {
-  every k in @done..cancels.size { cancels[k].sets_before > @timer_groups.size }
+  every k in @done..cancels.size { cancels[k].timers_before > @timer_groups.size }
 }
 
 proof fn ends_follow_policy(
