@@ -7,7 +7,7 @@ import ./layout { Wide }
 import ./replay
 import ./rounding { is_coarsest }
 import ./timer { Timer, is_in_window }
-import ./trace { SetEvent, Trace, is_canceled_by, outcomes }
+import ./trace { SetEvent, Trace, is_canceled_by, not_missed, outcomes }
 import ./wakeups { deadlines, different }
 
 // Each timer's fire time, or none if it's canceled.
@@ -26,17 +26,16 @@ pub spec fn honors(times: [u64?], trace: Trace) -> Bool {
 }
 
 // No timer fires before it's set, before the deadline that it was given, or beyond its slack.
-spec fn are_timely(times: [u64?], requests: [SetEvent]) -> Bool {
-  times.size == requests.size and every i in 0..times.size {
-    if times[i] is some(time) {
-      time >= requests[i].at and is_in_window(requests[i].timer, time)
-    }
+spec fn are_timely(times: [u64?], sets: [SetEvent]) -> Bool {
+  times.size == sets.size and every i in 0..times.size {
+    if times[i] is some(time) { time >= sets[i].at and is_in_window(sets[i].timer, time) }
   }
 }
 
 pub fn Fires.of(trace: Trace) -> Fires {
   claim honors(result.rounding, trace) and honors(result.tree, trace)
-  claim are_timely(result.rounding, trace.requests) and are_timely(result.tree, trace.requests)
+  claim are_timely(result.rounding, not_missed(trace.sets))
+    and are_timely(result.tree, not_missed(trace.sets))
   claim replay.follows_policy(trace.timers, trace.cancels, result.tree)
   claim every i in 0..trace.timers.size {
     match result.rounding[i] {

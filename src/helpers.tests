@@ -56,7 +56,7 @@ pub fn trace_from(events: [Event]) -> Trace {
     match event {
       :set(at, timer) => {
         trace.advance(at)
-        trace.set("t", timer)
+        _ = trace.set("t", timer)
       }
       :cancel(at, timer) => {
         trace.advance(at)

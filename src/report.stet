@@ -118,21 +118,19 @@ const piece_size = 1 << 16
 // Lists what becomes of each set. There may be millions, so it's written a piece at a time.
 pub fn list_fires<E>(trace: Trace, fires: Fires, write: fn([u8]) fails E) {
   var piece = copy "name deadline slack rounding tree\n".bytes
-  var number = 0  // of the next timer, since a missed set has none
   for set in 0..trace.set_count() {
     if piece.size >= piece_size {
       write(piece)
       piece.clear()
     }
 
+    given = trace.as_given(set)
     piece.extend(trace.name(set))
-    if trace.missed_set(set) is some(timer) {
-      piece.extend(" {timer.deadline} {timer.slack} missed missed\n")
-    } else {
-      timer = trace.as_given(number)
+    if trace.timer_number(set) is some(number) {
       (rounding, tree) = (fire_time(fires.rounding[number]), fire_time(fires.tree[number]))
-      piece.extend(" {timer.deadline} {timer.slack} {rounding} {tree}\n")
-      number += 1
+      piece.extend(" {given.deadline} {given.slack} {rounding} {tree}\n")
+    } else {
+      piece.extend(" {given.deadline} {given.slack} missed missed\n")
     }
   }
 

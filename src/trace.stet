@@ -19,6 +19,9 @@ pub spec fn SetEvent.window(self) -> Span {
   }
 }
 
+// The sets that get a timer, in order.
+pub spec fn not_missed(sets: [SetEvent]) -> [SetEvent] { sets.filter(set => not set.is_missed()) }
+
 // Timers are numbered in the order that they were set, and `timers_before` of them came before
 // this. A missed set has no timer.
 pub data Cancel { timer: Size, at: u64, timers_before: Size }
@@ -43,38 +46,40 @@ pub spec fn is_canceled_by(cancels: [Cancel], timer: Int, time: Int) -> Bool {
   any cancel in cancels { cancel.timer == timer and cancel.at <= time }
 }
 
+// What a trace keeps of every set. There may be millions, so the rest is only kept if it's late.
+data Entry { name_end: Size, timer_number: Size? }
+
+// A set is known by its position among the sets. Each that isn't missed gets a timer, and the
+// approaches only see those, so a timer has a number of its own, which `timer_number` gives.
 pub type Trace {
   pub readonly sets: ProofOnly<List<SetEvent>> = proof_only([]),
-  missed_sets: Map<Size, Timer> = Map(),  // by position among the sets
-
-  // The sets that aren't missed, each of which has a timer.
-  pub readonly requests: ProofOnly<List<SetEvent>> = proof_only([]),
+  entries: List<Entry> = [],
+  names: List<u8> = [],                 // end to end
+  late_sets: Map<Size, Timer> = Map(),  // as they were given, missed or not
 
   // These are what's scheduled, so a late timer's deadline here is the time that it was set.
   pub readonly timers: List<Timer> = [],
-  late_timers: Map<Size, Timer> = Map(),  // as they were given, by number
-  pub readonly cancels: List<Cancel> = [],
-  pub readonly now: u64 = 0,  // the time of the latest event
   has_cancel: List<Bool> = [],
-  pub readonly unmatched_cancels: Size = 0,
+  pub readonly cancels: List<Cancel> = [],
 
-  // The sets' names, end to end, since there may be millions.
-  names: List<u8> = [],
-  name_ends: List<Size> = [],
+  pub readonly unmatched_cancels: Size = 0,
+  pub readonly now: u64 = 0,  // the time of the latest event
 }
-  claim @requests == @sets.filter(set => not set.is_missed())
-  claim every i: Size {
-    @missed_sets.get(i)
-      == if i < @sets.size and @sets[i].is_missed() { some(@sets[i].timer) } else { none }
+  claim @timers.size == not_missed(@sets).size
+    and every i in 0..@timers.size { @timers[i].window() == not_missed(@sets)[i].window() }
+  claim @entries.size == @sets.size and every i in 0..@sets.size {
+    match @entries[i].timer_number {
+      some(number) => not @sets[i].is_missed()
+        and number == not_missed(@sets[..i]).size
+        and @timers.get(number)?.window() == @sets[i].window()
+      none => @sets[i].is_missed()
+    }
   }
-  claim @missed_sets.size == @sets.count(set => set.is_missed()) and @name_ends.size == @sets.size
-  claim @requests.size == @timers.size
-    and every i in 0..@timers.size { @timers[i].window() == @requests[i].window() }
   claim every i: Size {
-    @late_timers.get(i)
-      == if i < @requests.size and @requests[i].is_late() { some(@requests[i].timer) } else { none }
+    @late_sets.get(i)
+      == if i < @sets.size and @sets[i].is_late() { some(@sets[i].timer) } else { none }
   }
-  claim @late_timers.size == @requests.count(request => request.is_late())
+  claim @late_sets.size == @sets.count(set => set.is_late())
   claim are_cancels_for(@cancels, @timers) and @has_cancel.size == @timers.size
   claim every cancel in @cancels { cancel.at <= @now and @has_cancel[cancel.timer] }
   claim every i in 0..@timers.size {
@@ -87,47 +92,43 @@ pub fn Trace.new() -> Trace { Trace {} }
 pub fn Trace.advance(edit self, at: u64) {
   require at >= @now
   claim @now == at and @timers == old @timers and @cancels == old @cancels
-  claim @sets == old @sets and @requests == old @requests
+  claim @sets == old @sets
 
   @now = at
 }
 
-// Whether this timer's whole window has gone by.
-pub fn Trace.would_miss(self, timer: Timer) -> Bool { timer.latest() < @now }
+// Returns the number of the set's timer, or none if it's missed. A late timer is already due, so
+// its window opens now. It still ends where it would have.
+pub fn Trace.set(edit self, name: [u8], timer: Timer) -> Size? {
+  spec event = SetEvent { at: old @now, timer }
 
-// A late timer is already due, so its window opens now. It still ends where it would have.
-pub fn Trace.set(edit self, name: [u8], timer: Timer) {
-  spec request = SetEvent { at: old @now, timer }
-
-  claim @sets == old @sets + [request] and @cancels == old @cancels
+  claim @sets == old @sets + [event] and @cancels == old @cancels
   claim if timer.deadline >= @now { @timers == old @timers + [timer] }
-  claim if request.is_missed() {
-    @timers == old @timers
+  claim if event.is_missed() {
+    result is none and @timers == old @timers
   } else {
-    @requests == old @requests + [request]
+    result == old @timers.size and not_missed(@sets) == not_missed(old @sets) + [event]
   }
 
-  (position, is_missed) = (@set_count(), @would_miss(timer))
-  @sets = proof_only(@sets + [request])
+  if timer.deadline < @now { @late_sets[@entries.size] = timer }
+  timer_number: Size? = if timer.latest() < @now { none } else { @timers.size }
+  @sets = proof_only(@sets + [event])
   @names.extend(name)
-  @name_ends.push(@names.size)
-  if is_missed {
-    @missed_sets[position] = timer
-    return
+  @entries.push(Entry { name_end: @names.size, timer_number })
+  if timer_number is not none {
+    opens = max(timer.deadline, @now)
+    @timers.push(Timer { deadline: opens, slack: timer.latest() - opens })
+    @has_cancel.push(false)
   }
 
-  @requests = proof_only(@requests + [request])
-  if timer.deadline < @now { @late_timers[@timers.size] = timer }
-  opens = max(timer.deadline, @now)
-  @timers.push(Timer { deadline: opens, slack: timer.latest() - opens })
-  @has_cancel.push(false)
+  timer_number
 }
 
 // Only a timer's first cancel is kept. If that one is too late, so are the rest.
 pub fn Trace.cancel(edit self, timer: Size) {
   claim is_canceled_by(@cancels, timer, @now)
   claim @timers == old @timers and (old @cancels).is_prefix_of(@cancels)
-  claim @sets == old @sets and @requests == old @requests
+  claim @sets == old @sets
   claim every cancel in @cancels[old @cancels.size..] {
     cancel.timer == timer and cancel.at == @now
   }
@@ -185,41 +186,42 @@ pub fn Trace.narrow_layout(self) -> Narrow? {
   Narrow.fitting(@timers.size, max_deadline, max_slack)
 }
 
-// The timer's deadline and slack as the trace gave them.
-pub fn Trace.as_given(self, timer: Size) -> Timer {
-  require timer < @timers.size
-  claim result == @requests[timer].timer
-
-  @late_timers.get(timer) else @timers[timer]
-}
-
 pub fn Trace.set_count(self) -> Size {
   claim result == @sets.size
 
-  @name_ends.size
+  @entries.size
 }
 
 pub fn Trace.late_count(self) -> Size {
   claim result == @sets.count(set => set.is_late())
 
-  @late_timers.size + @missed_sets.size
+  @late_sets.size
 }
 
 pub fn Trace.missed_count(self) -> Size {
   claim result == @sets.count(set => set.is_missed())
 
-  @missed_sets.size
-}
-
-// The deadline and slack that a set was given, if it's missed.
-pub fn Trace.missed_set(self, set: Size) -> Timer? {
-  require set < @set_count()
-  claim result == if @sets[set].is_missed() { some(@sets[set].timer) } else { none }
-
-  @missed_sets.get(set)
+  @entries.size - @timers.size
 }
 
 pub fn Trace.name(self, set: Size) -> [u8] {
-  start = if set == 0 { 0 } else { @name_ends[set - 1] }
-  @names[start..@name_ends[set]]
+  start = if set == 0 { 0 } else { @entries[set - 1].name_end }
+  @names[start..@entries[set].name_end]
+}
+
+// The set's deadline and slack as the trace gave them.
+pub fn Trace.as_given(self, set: Size) -> Timer {
+  require set < @set_count()
+  claim result == @sets[set].timer
+
+  @late_sets.get(set) else @timers[@timer_number(set) else panic("a missed set is late")]
+}
+
+// Where the set's timer is in `timers`, or none if it's missed.
+pub fn Trace.timer_number(self, set: Size) -> Size? {
+  require set < @set_count()
+  claim (result is none) == @sets[set].is_missed()
+  claim if result is some(number) { number == not_missed(@sets[..set]).size }
+
+  @entries[set].timer_number
 }

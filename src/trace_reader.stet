@@ -56,9 +56,9 @@ fn TraceReader.advance(edit self, field: [u8]) {
 }
 
 fn TraceReader.set(edit self, name: [u8], timer: Timer) {
-  number: Size? = if @trace.would_miss(timer) { none } else { @trace.timers.size }
-  if @latest_timers.put(copy name, number) is some(some(earlier)) { @trace.cancel(earlier) }
-  @trace.set(name, timer)
+  edit latest = @latest_timers.get_or_insert(name, none)
+  if latest is some(earlier) { @trace.cancel(earlier) }
+  latest = @trace.set(name, timer)
 }
 
 fn TraceReader.cancel(edit self, name: [u8]) {

@@ -34,8 +34,9 @@ test "a cancel or another set is for the name's latest timer, which is only canc
 
 test "a set is missed if its window ends before its AT, and not if it ends just then" {
   trace = trace_of("11 set a 10 0\n15 set b 10 5\n16 set c 10 5")
-  expect List.filled_by(3, set => trace.missed_set(set))
-    == [Timer { deadline: 10, slack: 0 }, none, Timer { deadline: 10, slack: 5 }]
+  expect List.filled_by(3, set => trace.timer_number(set)) == [none, 0, none]
+  expect List.filled_by(3, set => trace.as_given(set))
+    == [Timer { deadline: 10, slack: 0 }] + List.filled(2, Timer { deadline: 10, slack: 5 })
   expect trace.timers == [Timer { deadline: 15, slack: 0 }]
 }
 
