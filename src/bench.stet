@@ -1,13 +1,12 @@
 // Runs both approaches on each load, or on a trace.
-import extra/timing
 import ./approach { Approach }
-import ./budget { Budget }
 import ./coalescing
 import ./fires { Fires, wakeups_for }
 import ./layout { Layout, Narrow, Wide, holds, unpacked }
 import ./loads { Load, Loads, Shape }
 import ./timer { Timer, are_in_order }
 import ./trace { Cancel, Trace, are_cancels_for, outcomes }
+import ./turns { Rounds, time_in_turns }
 import ./wakeups
 
 // `unmerged` is what the timers would need if each fired at its soft deadline.
@@ -19,10 +18,8 @@ spec fn WakeupCounts.are_for(self, timers: [Timer]) -> Bool {
   wakeups.Counts { unmerged: @unmerged, rounding: @rounding, fewest: @fewest }.are_for(timers)
 }
 
-// How long each approach takes to give all of a load's timers their fire times, in each of the
-// rounds that they shared, and the size of the timers that they were given.
-pub data Timings { rounding: timing.Case, tree: timing.Case, timer_bytes: Size }
-  where rounding.samples_ns.size == tree.samples_ns.size
+// The timed rounds, and the size of the timers that they were given.
+pub data Timings { rounds: Rounds, timer_bytes: Size }
 
 pub data Measurement { name: Text, wakeups: WakeupCounts, timings: Timings? }
 
@@ -131,14 +128,14 @@ fn time_both<L: Layout>(layout: L, timers: [L.Packed], time_per_case: Duration) 
   proved require timers.size <= L.max_index
 
   var tree_wakeups: Size = 0
-  timings = time_in_turns(timers, timers.size, L.timer_bytes, time_per_case, (approach, batch) => {
+  rounds = time_in_turns(timers, timers.size, time_per_case, (approach, batch) => {
     claim approach.gives(unpacked(layout, batch), result)
     claim Approach.fire_times.calls.size == 1
 
     approach.fire_times(layout, batch, edit tree_wakeups)
   })
 
-  (timings, tree_wakeups)
+  (Timings { rounds, timer_bytes: L.timer_bytes }, tree_wakeups)
 }
 
 // Nothing is timed with no `time_per_case`, or if every set is missed.
@@ -196,50 +193,12 @@ fn time_trace_in<L: Layout>(layout: L, trace: Trace, time_per_case: Duration) ->
   // Packing loses nothing, so the timed timers are the counted ones.
   prove unpacked(layout, timers) == trace.timers
   packed = PackedTrace<L> { layout, timers, cancels: trace.cancels }
-  time_in_turns(packed, timers.size, L.timer_bytes, time_per_case, (approach, batch) => {
+  rounds = time_in_turns(packed, timers.size, time_per_case, (approach, batch) => {
     claim approach.replays(unpacked(batch.layout, batch.timers), batch.cancels, result)
     claim Approach.due_times.calls.size == 1
 
     approach.due_times(batch.layout, batch.timers, batch.cancels)
   })
-}
 
-const max_rounds = 100
-
-// A turn's time includes reading the clock and taking over from the other approach, which can cost
-// a microsecond. So an approach makes enough passes to fill about this long, whatever its time.
-const min_turn = 100us
-
-// The two take turns in each round, so a busy moment on the machine slows both. They also stop
-// together, since one that went on alone would have the caches to itself.
-fn time_in_turns<T: Copy>(
-  timers: T,
-  timer_count: Size,
-  timer_bytes: Size,
-  time_per_case: Duration,
-  fire_times: fn(Approach, T) -> List<u64>,
-) -> Timings {
-  inputs = timing.inputs([timers])
-  var budgets = Approach.all.map(_ => Budget.new(time_per_case))
-  options = timing.Options {
-    time_per_case: max(time_per_case, max_rounds * min_turn),
-    rounds: max_rounds,
-  }
-
-  report = timing.run(options, (edit bench) => {
-    if budgets.any(budget => budget.is_spent()) { return }
-    for approach in Approach.all {
-      budgets[Int(approach)].run_round(() => bench.time(approach.name, inputs, batch => {
-        times = fire_times(approach, batch)
-        if times.size != timer_count { panic("a timed pass covers every timer") }
-        times
-      }))
-    }
-  })
-
-  Timings {
-    rounding: report.get(Approach.rounding.name) else panic("rounding was timed"),
-    tree: report.get(Approach.tree.name) else panic("the tree was timed"),
-    timer_bytes,
-  }
+  Timings { rounds, timer_bytes: L.timer_bytes }
 }

@@ -2,10 +2,11 @@
 import time { NanoDuration }
 import unicode
 import extra/timing
-import ./bench { Measurement, Timings }
+import ./bench { Measurement }
 import ./fires { Fires }
 import ./loads { Shape }
 import ./trace { Trace }
+import ./turns { Rounds }
 
 pub fn text(shape: Shape, measurements: [Measurement]) -> Text {
   with_tables(heading(shape), measurements, shape.timers)
@@ -74,14 +75,14 @@ fn wakeup_table(measurements: [Measurement]) -> Text {
 fn timing_table(measurements: [Measurement], timers: Int) -> Text {
   var rows: List<List<Text>> = [["load", "rounding", "spread", "tree", "spread", "rounding is"]]
   for measurement in measurements {
-    timings = measurement.timings else panic("every row is timed if any is")
+    rounds = measurement.timings?.rounds else panic("every row is timed if any is")
     rows.push([
       measurement.name,
-      time_per_timer(timings.rounding, timers),
-      spread(timings.rounding),
-      time_per_timer(timings.tree, timers),
-      spread(timings.tree),
-      speed_ratio(timings),
+      time_per_timer(rounds.rounding, timers),
+      spread(rounds.rounding),
+      time_per_timer(rounds.tree, timers),
+      spread(rounds.tree),
+      speed_ratio(rounds),
     ])
   }
 
@@ -97,11 +98,11 @@ fn spread(case: timing.Case) -> Text { "{(100.0 * case.relative_spread()).to_fix
 // The ratio and its direction come from the two medians, which are the row's timings. `compare`
 // only says whether the rounds bear that out: its own figure is the median of each round's ratio,
 // which can be far from the timings, or even point the other way.
-fn speed_ratio(timings: Timings) -> Text {
-  by_rounds = timings.rounding.compare(timings.tree)
+fn speed_ratio(rounds: Rounds) -> Text {
+  by_rounds = rounds.rounding.compare(rounds.tree)
   if by_rounds is :too_short { return "too short to tell" }
 
-  (rounding, tree) = (timings.rounding.median(), timings.tree.median())
+  (rounding, tree) = (rounds.rounding.median(), rounds.tree.median())
   (ratio, is_clear) = if rounding < tree {
     ("{(tree / rounding).to_fixed(2)}x faster", by_rounds is :faster(_))
   } else if rounding > tree {

@@ -9,8 +9,10 @@ fn measured(load: Load, rounding_ns: List<F64>, tree_ns: List<F64>) -> Measureme
     name: load.name,
     wakeups: WakeupCounts { unmerged: 2000, rounding: 1500, tree: 1200, fewest: 1000 },
     timings: Timings {
-      rounding: timing.Case { name: "rounding", samples_ns: rounding_ns },
-      tree: timing.Case { name: "tree", samples_ns: tree_ns },
+      rounds: Rounds {
+        rounding: timing.Case { name: "rounding", samples_ns: rounding_ns },
+        tree: timing.Case { name: "tree", samples_ns: tree_ns },
+      },
       timer_bytes: 8,
     },
   }
@@ -108,7 +110,7 @@ test "the ratio is taken before the timings are rounded" {
 }
 
 // What rounding and the tree took in each round.
-type Rounds = List<(Nanoseconds, Nanoseconds)> where it.size > 0
+type RoundTimes = List<(Nanoseconds, Nanoseconds)> where it.size > 0
 type Nanoseconds = u32 where it > 0
 
 fn median(samples: [F64]) -> F64 {
@@ -116,7 +118,7 @@ fn median(samples: [F64]) -> F64 {
   (in_order[(samples.size - 1) / 2] + in_order[samples.size / 2]) / 2.0
 }
 
-test "a row's ratio always agrees with its two timings" (rounds: Rounds) {
+test "a row's ratio always agrees with its two timings" (rounds: RoundTimes) {
   (rounding_ns, tree_ns) = (rounds.map(round => F64(round.0)), rounds.map(round => F64(round.1)))
   [_, rounding_cell, _, tree_cell, _, verdict] =
     timing_row(rounding_ns, tree_ns) else panic("a row has six cells")
