@@ -7,26 +7,19 @@ import ./loads { Load, Loads, Shape }
 import ./timer { Timer, are_in_order }
 import ./trace { Cancel, Trace, are_cancels_for, outcomes }
 import ./turns { Rounds, time_in_turns }
-import ./wakeups
-
-// `unmerged` is what the timers would need if each fired at its soft deadline.
-pub data WakeupCounts { unmerged: Size, rounding: Size, tree: Size, fewest: Size }
-
-// This leaves out the tree's count, which a timed run gets by way of extra/timing, where no proof
-// can follow.
-spec fn WakeupCounts.are_for(self, timers: [Timer]) -> Bool {
-  wakeups.Counts { unmerged: @unmerged, rounding: @rounding, fewest: @fewest }.are_for(timers)
-}
+import ./wakeups { Counts }
 
 // The timed rounds, and the size of the timers that they were given.
 pub data Timings { rounds: Rounds, timer_bytes: Size }
 
-pub data Measurement { name: Text, wakeups: WakeupCounts, timings: Timings? }
+// A row of the report. The tree's wakeups are apart from the other counts because a timed load gets
+// them by way of extra/timing, where no proof can follow.
+pub data Measurement { name: Text, counts: Counts, tree_wakeups: Size, timings: Timings? }
 
 // There's a row for each chosen load, with the counts for that load's timers.
 spec fn are_rows_for<L: Layout>(rows: [Measurement], chosen: [Load], drawn: Loads<L>) -> Bool {
   rows.size == chosen.size and every i in 0..chosen.size {
-    rows[i].name == chosen[i].name and rows[i].wakeups.are_for(drawn.timers(chosen[i]))
+    rows[i].name == chosen[i].name and rows[i].counts.are_for(drawn.timers(chosen[i]))
   }
 }
 
@@ -63,7 +56,7 @@ fn measure_in<L: Layout>(
     if row.timings is some(timings) { timings.timer_bytes == L.timer_bytes }
   }
 
-  all_counts = count_wakeups(layout, chosen, shape)
+  all_counts = count_loads(layout, chosen, shape)
   var rows = List<Measurement>()
   for at, load in chosen {
     timers = loads.generate(layout, load, shape)
@@ -78,27 +71,23 @@ fn measure_load<L: Layout>(
   layout: L,
   load: Load,
   timers: [L.Packed],
-  counts: wakeups.Counts,
+  counts: Counts,
   time_per_case: Duration?,
 ) -> Measurement {
   proved require counts.are_for(unpacked(layout, timers)) and timers.size <= L.max_index
-  claim result.name == load.name and result.wakeups.are_for(unpacked(layout, timers))
+  claim result.name == load.name and result.counts.are_for(unpacked(layout, timers))
   claim if result.timings is some(timings) { timings.timer_bytes == L.timer_bytes }
 
   time = time_per_case else {
-    tree = coalescing.schedule(layout, timers).wakeups
-    return Measurement { name: load.name, wakeups: WakeupCounts.of(counts, tree), timings: none }
+    tree_wakeups = coalescing.schedule(layout, timers).wakeups
+    return Measurement { name: load.name, counts, tree_wakeups, timings: none }
   }
 
-  (timings, tree) = time_both(layout, timers, time)
-  Measurement { name: load.name, wakeups: WakeupCounts.of(counts, tree), timings }
+  (timings, tree_wakeups) = time_both(layout, timers, time)
+  Measurement { name: load.name, counts, tree_wakeups, timings }
 }
 
-fn WakeupCounts.of(counts: wakeups.Counts, tree: Size) -> WakeupCounts {
-  WakeupCounts { unmerged: counts.unmerged, rounding: counts.rounding, tree, fewest: counts.fewest }
-}
-
-fn count_wakeups<L: Layout>(layout: L, chosen: [Load], shape: Shape) -> List<wakeups.Counts> {
+fn count_loads<L: Layout>(layout: L, chosen: [Load], shape: Shape) -> List<Counts> {
   proved require shape.fits(layout)
   claim result.size == chosen.size and every i in 0..chosen.size {
     result[i].are_for(loads.draw(layout, shape).timers(chosen[i]))
@@ -116,7 +105,7 @@ fn count_wakeups<L: Layout>(layout: L, chosen: [Load], shape: Shape) -> List<wak
   counts
 }
 
-fn count_load<L: Layout>(in_order: Loads<L>, load: Load) -> wakeups.Counts {
+fn count_load<L: Layout>(in_order: Loads<L>, load: Load) -> Counts {
   proved require are_in_order(in_order.timers(load))
   claim result.are_for(in_order.timers(load))
 
@@ -140,13 +129,13 @@ fn time_both<L: Layout>(layout: L, timers: [L.Packed], time_per_case: Duration) 
 
 // Nothing is timed with no `time_per_case`, or if every set is missed.
 pub fn measure_trace(trace: Trace, time_per_case: Duration?) -> Measurement {
-  claim result.wakeups.rounding == wakeups_for(Fires.of(trace).rounding)
-  claim result.wakeups.tree == wakeups_for(Fires.of(trace).tree)
-  claim result.wakeups.unmerged
+  claim result.counts.rounding == wakeups_for(Fires.of(trace).rounding)
+  claim result.tree_wakeups == wakeups_for(Fires.of(trace).tree)
+  claim result.counts.unmerged
     == wakeups_for(outcomes(trace.cancels, wakeups.deadlines(trace.timers)))
-  claim fires.is_fewest(result.wakeups.fewest, trace)
-  claim result.wakeups.fewest
-    <= min(result.wakeups.unmerged, min(result.wakeups.rounding, result.wakeups.tree))
+  claim fires.is_fewest(result.counts.fewest, trace)
+  claim result.counts.fewest
+    <= min(result.counts.unmerged, min(result.counts.rounding, result.tree_wakeups))
 
   // No pass is over timers of another size than the one that's named.
   claim if result.timings is some(timings) {
@@ -154,26 +143,31 @@ pub fn measure_trace(trace: Trace, time_per_case: Duration?) -> Measurement {
       or (timings.timer_bytes == 16 and Approach.due_times<Narrow> never called)
   }
 
-  Measurement {
-    name: "trace",
-    wakeups: count_trace(trace),
-    timings: if trace.timers.is_empty() {
-      none
-    } else {
-      time_per_case.map(time => time_trace(trace, time))
-    },
+  (counts, tree_wakeups) = count_trace(trace)
+  timings = if trace.timers.is_empty() {
+    none
+  } else {
+    time_per_case.map(time => time_trace(trace, time))
   }
+
+  Measurement { name: "trace", counts, tree_wakeups, timings }
 }
 
-fn count_trace(trace: Trace) -> WakeupCounts {
+// Returns the tree's wakeups with the other counts.
+fn count_trace(trace: Trace) -> (Counts, Size) {
+  // Firing each timer at its deadline is a schedule too, so it can't beat the fewest.
+  claim result.0.fewest <= result.0.unmerged by {
+    prove fires.honors(outcomes(trace.cancels, wakeups.deadlines(trace.timers)), trace)
+  }
+
   times = Fires.of(trace)
-  prove fires.honors(outcomes(trace.cancels, wakeups.deadlines(trace.timers)), trace)
-  WakeupCounts {
+  counts = Counts {
     unmerged: fires.count_unmerged(trace),
     rounding: fires.count_wakeups(times.rounding),
-    tree: fires.count_wakeups(times.tree),
     fewest: fires.count_fewest(trace),
   }
+
+  (counts, fires.count_wakeups(times.tree))
 }
 
 // A trace on its way through extra/timing, where only its type can say that the cancels still fit.

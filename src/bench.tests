@@ -16,8 +16,9 @@ test "each count comes from its own approach" {
   timers = windows.map(((start, end)) => Timer { deadline: start, slack: end - start })
   (_, tree) = time_both(Wide {}, timers, 1ms)
   in_order = timers.sorted_by(timer => timer.deadline)
-  expect WakeupCounts.of(wakeups.count(in_order.size, i => in_order[i], proof_only(in_order)), tree)
-    == WakeupCounts { unmerged: 9, rounding: 7, tree: 5, fewest: 4 }
+  expect wakeups.count(in_order.size, i => in_order[i], proof_only(in_order))
+    == Counts { unmerged: 9, rounding: 7, fewest: 4 }
+  expect tree == 5
 }
 
 test "each timing is filed under its own approach" {
@@ -33,6 +34,6 @@ test "with no timing, the tree is still counted, and the clock is never read" {
   for at, row in untimed {
     fire_times =
       coalescing.schedule(Wide {}, loads.generate(Wide {}, Load.all[at], shape)).fire_times
-    expect row.timings is none and row.wakeups.tree == Set.of(fire_times).size
+    expect row.timings is none and row.tree_wakeups == Set.of(fire_times).size
   }
 }

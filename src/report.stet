@@ -58,14 +58,14 @@ fn trace_heading(trace: Trace) -> Text {
 fn wakeup_table(measurements: [Measurement]) -> Text {
   var rows: List<List<Text>> = [["load", "unmerged", "rounding", "tree", "fewest", "rounding/tree"]]
   for measurement in measurements {
-    counts = measurement.wakeups
+    (counts, tree) = (measurement.counts, measurement.tree_wakeups)
     rows.push([
       measurement.name,
       counts.unmerged.with_commas(),
       counts.rounding.with_commas(),
-      counts.tree.with_commas(),
+      tree.with_commas(),
       counts.fewest.with_commas(),
-      if counts.tree == 0 { "-" } else { (F64(counts.rounding) / F64(counts.tree)).to_fixed(2) },
+      if tree == 0 { "-" } else { (F64(counts.rounding) / F64(tree)).to_fixed(2) },
     ])
   }
 

@@ -1,13 +1,15 @@
-import ./bench { Timings, WakeupCounts }
+import ./bench { Timings }
 import ./helpers { Event, trace_from, trace_of }
 import ./layout { Wide }
 import ./loads { Load }
 import ./timer { Timer }
+import ./wakeups { Counts }
 
 fn measured(load: Load, rounding_ns: List<F64>, tree_ns: List<F64>) -> Measurement {
   Measurement {
     name: load.name,
-    wakeups: WakeupCounts { unmerged: 2000, rounding: 1500, tree: 1200, fewest: 1000 },
+    counts: Counts { unmerged: 2000, rounding: 1500, fewest: 1000 },
+    tree_wakeups: 1200,
     timings: Timings {
       rounds: Rounds {
         rounding: timing.Case { name: "rounding", samples_ns: rounding_ns },
@@ -179,7 +181,7 @@ test "a missed set is listed in its place, and otherwise does what a cancel of i
     line
   }))
 
-  expect bench.measure_trace(trace, none).wakeups == bench.measure_trace(with_cancels, none).wakeups
+  expect bench.measure_trace(trace, none) == bench.measure_trace(with_cancels, none)
 
   var expected = listed(with_cancels)
   for at, line in lines.filter(line => line.timer is not none) {
@@ -234,8 +236,8 @@ test "a load's report names its order, which only changes the tree's wakeups" (
   // Set in order of deadline, the same timers cost the tree no more than the best schedule.
   in_order = loads.generate(Wide {}, load, shape).sorted_by(timer => timer.deadline)
   trace = trace_from(in_order.map(timer => Event.set(0, timer)))
-  expect bench.measure_trace(trace, none).wakeups
-    == WakeupCounts { ..rows[0].wakeups, tree: rows[0].wakeups.fewest }
+  replayed = bench.measure_trace(trace, none)
+  expect replayed.counts == rows[0].counts and replayed.tree_wakeups == replayed.counts.fewest
 }
 
 type Bits = Int where 0 <= it <= 62
