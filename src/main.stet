@@ -5,11 +5,12 @@ import cores
 import io
 import system
 import time { NanoDuration }
-import ./bench
 import ./fires { Fires }
+import ./load_bench
 import ./loads { Load, Shape, TimerCount }
 import ./report
 import ./trace { Trace }
+import ./trace_bench
 import ./trace_reader { BadLine, TraceReader }
 
 // Compares two ways to make nearby timers fire together: rounding each expiry to a coarse
@@ -92,7 +93,7 @@ fn main() -> u8 {
 
   shape = options.shape() catch e { return cli.report(e) }
   chosen = Load.all.filter(load => options.includes(load))
-  measurements = bench.measure(chosen, shape, options.time_per_case())
+  measurements = load_bench.measure(chosen, shape, options.time_per_case())
   io.write_stdout(report.text(shape, measurements)) catch e { return report_lost(e) }
   0
 }
@@ -134,7 +135,7 @@ fn print_trace(trace: Trace, options: Options) {
   if options.fires {
     report.list_fires(trace, Fires.of(trace), piece => io.write_stdout(piece))
   } else {
-    io.write_stdout(report.trace_text(trace, bench.measure_trace(trace, options.time_per_case())))
+    io.write_stdout(report.trace_text(trace, trace_bench.measure(trace, options.time_per_case())))
   }
 }
 

@@ -2,9 +2,9 @@
 import time { NanoDuration }
 import unicode
 import extra/timing
-import ./bench { Measurement }
 import ./fires { Fires }
 import ./loads { Shape }
+import ./measurement { Measurement }
 import ./trace { Trace }
 import ./turns { Rounds }
 

@@ -1,8 +1,10 @@
-import ./bench { Timings }
 import ./helpers { Event, trace_from, trace_of }
 import ./layout { Wide }
+import ./load_bench
 import ./loads { Load }
+import ./measurement { Timings }
 import ./timer { Timer }
+import ./trace_bench
 import ./wakeups { Counts }
 
 fn measured(load: Load, rounding_ns: List<F64>, tree_ns: List<F64>) -> Measurement {
@@ -181,7 +183,7 @@ test "a missed set is listed in its place, and otherwise does what a cancel of i
     line
   }))
 
-  expect bench.measure_trace(trace, none) == bench.measure_trace(with_cancels, none)
+  expect trace_bench.measure(trace, none) == trace_bench.measure(with_cancels, none)
 
   var expected = listed(with_cancels)
   for at, line in lines.filter(line => line.timer is not none) {
@@ -213,7 +215,7 @@ test "a trace's heading has each count that isn't 0, in order" (picks: List<(u8,
   }
 
   trace = read_lines(lines)
-  expect trace_text(trace, bench.measure_trace(trace, none)).lines()[0] == expected
+  expect trace_text(trace, trace_bench.measure(trace, none)).lines()[0] == expected
 }
 
 test "a load's report names its order, which only changes the tree's wakeups" (
@@ -230,13 +232,13 @@ test "a load's report names its order, which only changes the tree's wakeups" (
     seed,
   }
 
-  rows = bench.measure([load], shape, none)
+  rows = load_bench.measure([load], shape, none)
   expect text(shape, rows).lines()[0].ends_with(", set in random order (seed {seed})")
 
   // Set in order of deadline, the same timers cost the tree no more than the best schedule.
   in_order = loads.generate(Wide {}, load, shape).sorted_by(timer => timer.deadline)
   trace = trace_from(in_order.map(timer => Event.set(0, timer)))
-  replayed = bench.measure_trace(trace, none)
+  replayed = trace_bench.measure(trace, none)
   expect replayed.counts == rows[0].counts and replayed.tree_wakeups == replayed.counts.fewest
 }
 
@@ -253,8 +255,8 @@ test "timers take 8 bytes just if a deadline's and a slack's bits add up to 64 a
     "Nanoseconds per timer ({if deadline_bits + slack_bits <= 64 { 8 } else { 16 }}-byte timers)"
 
   shape = Shape { timers: 1, span, min_slack: 0, max_slack: slack, seed: 1 }
-  expect text(shape, bench.measure([:uniform], shape, 1ms)).lines()[6] == title
+  expect text(shape, load_bench.measure([:uniform], shape, 1ms)).lines()[6] == title
 
   trace = trace_of("0 set a {span - 1} 0\n0 set b 0 {slack}")
-  expect trace_text(trace, bench.measure_trace(trace, 1ms)).lines()[6] == title
+  expect trace_text(trace, trace_bench.measure(trace, 1ms)).lines()[6] == title
 }

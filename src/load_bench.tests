@@ -1,3 +1,5 @@
+import ./timer { Timer }
+
 test "each count comes from its own approach" {
   // Rounding uses 2, 4, 16, 18, 100, 104 and 108. The tree uses 3, 17, 102, 104 and 108, where a
   // schedule that knew all the timers would use 3, 17, 102 and 106.
