@@ -1,5 +1,6 @@
 // These tests run the real main on a simulated machine. Its clock stands still while the program
 // computes, so every timing is 0 here, and test/run.sh checks real ones.
+import time { NanoDuration }
 import server/scenarios { CommandResult, run_command, write_file }
 
 fn with_tool(scene: fn()) { scenarios.run(main, autostart: false, scene) }
