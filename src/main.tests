@@ -5,6 +5,37 @@ import server/scenarios { CommandResult, run_command, write_file }
 
 fn with_tool(scene: fn()) { scenarios.run(main, autostart: false, scene) }
 
+// Expects the command to print just this, and to succeed.
+fn expect_output(arguments: Str, stdout: Str, input: Str = "") {
+  with_tool(() => {
+    expect run_command(arguments, input: input) == CommandResult { stdout }
+  })
+}
+
+// Expects the command to print just this error, and to exit with 2.
+fn expect_error(arguments: Str, message: Str, input: Str = "") {
+  with_tool(() => {
+    expect run_command(arguments, input: input)
+      == CommandResult { exit_code: 2, stderr: "slack-bench: {message}\n" }
+  })
+}
+
+// A small trace's report, as far as its wakeups.
+fn trace_report(heading: Str, row: Str) -> Text {
+  "{heading}\n\nWakeups\nload   unmerged  rounding  tree  fewest  rounding/tree\n{row}\n"
+}
+
+// The rest of that report, if it's timed.
+fn trace_timings(timer_bytes: Int) -> Text {
+  """
+
+    Nanoseconds per timer ({timer_bytes}-byte timers)
+    load   rounding  spread  tree  spread  rounding is
+    trace      0.00    0.0%  0.00    0.0%  too short to tell
+
+    """
+}
+
 test "the report has a row for each load" with scenarios {
   expected = """
     2,000 timers over 200ms, with 50µs to 1ms of slack, set in random order (seed 7)
@@ -26,9 +57,7 @@ test "the report has a row for each load" with scenarios {
     uniform        0.00    0.0%  0.00    0.0%  too short to tell
 
     """
-  with_tool(() => {
-    expect run_command("--timers 2000 --span 200ms --seed 7") == CommandResult { stdout: expected }
-  })
+  expect_output("--timers 2000 --span 200ms --seed 7", expected)
 }
 
 test "chosen loads run once each, from bursty to uniform" with scenarios {
@@ -46,11 +75,8 @@ test "chosen loads run once each, from bursty to uniform" with scenarios {
     uniform      0.00    0.0%  0.00    0.0%  too short to tell
 
     """
-  with_tool(() => {
-    shape = "--timers 1 --span 1ns --min-slack 0s --max-slack 0s"
-    expect run_command("{shape} --load uniform --load bursty --load uniform")
-      == CommandResult { stdout: expected }
-  })
+  shape = "--timers 1 --span 1ns --min-slack 0s --max-slack 0s"
+  expect_output("{shape} --load uniform --load bursty --load uniform", expected)
 }
 
 test "--no-timing ends the report after the wakeups" with scenarios {
@@ -63,10 +89,10 @@ test "--no-timing ends the report after the wakeups" with scenarios {
     uniform     2,000     1,470  1,065   1,044           1.38
 
     """
-  with_tool(() => {
-    expect run_command("--load uniform --load bursty --timers 2000 --span 1s --seed 7 --no-timing")
-      == CommandResult { stdout: expected }
-  })
+  expect_output(
+    "--load uniform --load bursty --timers 2000 --span 1s --seed 7 --no-timing",
+    expected,
+  )
 }
 
 test "the heading says that generated timers are set in random order" with scenarios {
@@ -78,10 +104,7 @@ test "the heading says that generated timers are set in random order" with scena
     clustered    99,950     3,142  3,510   2,000           0.90
 
     """
-  with_tool(() => {
-    expect run_command("--load clustered --min-slack 50us --max-slack 50us --no-timing")
-      == CommandResult { stdout: expected }
-  })
+  expect_output("--load clustered --min-slack 50us --max-slack 50us --no-timing", expected)
 }
 
 test "the help says what the order of the sets changes" with scenarios {
@@ -122,10 +145,7 @@ table Mistake    | arguments: Str                             | message: Str {
 
 test "a wrong option is refused" with scenarios {
   mistake = each(Mistake.all)
-  with_tool(() => {
-    expect run_command(mistake.arguments)
-      == CommandResult { exit_code: 2, stderr: "slack-bench: {mistake.message} (see --help)\n" }
-  })
+  expect_error(mistake.arguments, "{mistake.message} (see --help)")
 }
 
 // What the tool says to a quick run with these options, which is nothing if it accepts them.
@@ -247,10 +267,11 @@ test "a cancel may be in time for one approach and too late for the other" with 
     s 1170 40 1184 1200
 
     """
-  with_tool(() => {
-    expect run_command("--trace - --fires {each("", "--no-timing", "--time 1h")}", input: rearming)
-      == CommandResult { stdout: expected }
-  })
+  expect_output(
+    "--trace - --fires {each("", "--no-timing", "--time 1h")}",
+    expected,
+    input: rearming,
+  )
 }
 
 test "a group doesn't widen after a cancel, and is gone once it's empty" with scenarios {
@@ -277,44 +298,25 @@ test "a group doesn't widen after a cancel, and is gone once it's empty" with sc
     top 18446744073709551601 14 18446744073709551608 18446744073709551615
 
     """
-  with_tool(() => {
-    expect run_command("--trace - --fires", input: input) == CommandResult { stdout: expected }
-  })
+  expect_output("--trace - --fires", expected, input: input)
 }
 
 test "a trace's report counts the sets, and only the wakeups of timers that fire" with scenarios {
-  expected = """
-    9 timers from the trace, 1 unmatched cancel
-
-    Wakeups
-    load   unmerged  rounding  tree  fewest  rounding/tree
-    trace         8         6     4       4           1.50
-
-    """
-  with_tool(() => {
-    expect run_command("--trace - --no-timing", input: rearming)
-      == CommandResult { stdout: expected }
-  })
+  expected = trace_report(
+    "9 timers from the trace, 1 unmatched cancel",
+    "trace         8         6     4       4           1.50",
+  )
+  expect_output("--trace - --no-timing", expected, input: rearming)
 }
 
 test "a trace is timed, in either layout" with scenarios {
   (deadline, bytes) = each((u64(20), 8), (u64.max_value() - 5, 16))
-  expected = """
-    2 timers from the trace
-
-    Wakeups
-    load   unmerged  rounding  tree  fewest  rounding/tree
-    trace         1         1     1       1           1.00
-
-    Nanoseconds per timer ({bytes}-byte timers)
-    load   rounding  spread  tree  spread  rounding is
-    trace      0.00    0.0%  0.00    0.0%  too short to tell
-
-    """
+  expected = trace_report(
+    "2 timers from the trace",
+    "trace         1         1     1       1           1.00",
+  ) + trace_timings(bytes)
   input = "0 set a 10 5\n1 set a {deadline} 5\n"
-  with_tool(() => {
-    expect run_command("--trace -", input: input) == CommandResult { stdout: expected }
-  })
+  expect_output("--trace -", expected, input: input)
 }
 
 test "the timings' title says which size of timer was timed" with scenarios {
@@ -336,17 +338,8 @@ test "there's no ratio if the tree has no wakeups" with scenarios {
     ("0 set a 10 5\n10 cancel a\n", "trace         0         0     0       0              -"),
     ("0 set a 10 5\n13 cancel a\n", "trace         1         1     0       0              -"),
   )
-  expected = """
-    1 timer from the trace
-
-    Wakeups
-    load   unmerged  rounding  tree  fewest  rounding/tree
-    {row}
-
-    """
-  with_tool(() => {
-    expect run_command("--trace - --no-timing", input: input) == CommandResult { stdout: expected }
-  })
+  expected = trace_report("1 timer from the trace", row)
+  expect_output("--trace - --no-timing", expected, input: input)
 }
 
 const one_late = "0 set a 100 35\n110 set b 90 50\n200 set c 200 10\n"
@@ -379,9 +372,7 @@ test "a late timer can join a group that's due as it's set, but not one that has
     e 180 15 192 195
 
     """
-  with_tool(() => {
-    expect run_command("--trace - --fires", input: two_late) == CommandResult { stdout: expected }
-  })
+  expect_output("--trace - --fires", expected, input: two_late)
 }
 
 test "a late timer can be canceled or set again" with scenarios {
@@ -401,9 +392,7 @@ test "a late timer can be canceled or set again" with scenarios {
     b 310 15 320 325
 
     """
-  with_tool(() => {
-    expect run_command("--trace - --fires", input: input) == CommandResult { stdout: expected }
-  })
+  expect_output("--trace - --fires", expected, input: input)
 }
 
 test "a late timer never fires before it's set, or beyond its slack" with scenarios {
@@ -423,9 +412,7 @@ test "a late timer never fires before it's set, or beyond its slack" with scenar
     spared 300 100 canceled canceled
 
     """
-  with_tool(() => {
-    expect run_command("--trace - --fires", input: input) == CommandResult { stdout: expected }
-  })
+  expect_output("--trace - --fires", expected, input: input)
 }
 
 table LateReport | input: Str                       | heading: Str                          | row: Str {
@@ -434,32 +421,14 @@ table LateReport | input: Str                       | heading: Str              
   canceled       | "50 set a 40 30\n50 cancel a\n"  | "1 timer from the trace, 1 set late"  | "trace         0         0     0       0              -"
   just_in_time   | "10 set a 10 0\n10 set b 10 6\n" | "2 timers from the trace"             | "trace         1         2     1       1           2.00"
   set_together   | "20 set a 5 20\n20 set b 9 20\n" | "2 timers from the trace, 2 set late" | "trace         1         1     1       1           1.00"
-  missed_wakeup  | "0 set a 10 5\n16 set b 10 9\n"  | "2 timers from the trace, 1 set late" | "trace         2         2     2       2           1.00"
+  after_a_wakeup | "0 set a 10 5\n16 set b 10 9\n"  | "2 timers from the trace, 1 set late" | "trace         2         2     2       2           1.00"
 }
 
 test "the report counts the late sets, and no wakeup for one before it's set" with scenarios {
   late = each(LateReport.all)
-  expected = """
-    {late.heading}
-
-    Wakeups
-    load   unmerged  rounding  tree  fewest  rounding/tree
-    {late.row}
-
-    """
-  timings = """
-
-    Nanoseconds per timer (8-byte timers)
-    load   rounding  spread  tree  spread  rounding is
-    trace      0.00    0.0%  0.00    0.0%  too short to tell
-
-    """
-  with_tool(() => {
-    expect run_command("--trace - --no-timing", input: late.input)
-      == CommandResult { stdout: expected }
-    expect run_command("--trace -", input: late.input)
-      == CommandResult { stdout: expected + timings }
-  })
+  expected = trace_report(late.heading, late.row)
+  expect_output("--trace - --no-timing", expected, input: late.input)
+  expect_output("--trace -", expected + trace_timings(8), input: late.input)
 }
 
 const overdue = """
@@ -489,41 +458,26 @@ test "a set whose window has gone by is listed as missed, and cancels its name's
     b 410 10 416 420
 
     """
-  with_tool(() => {
-    expect run_command("--trace - --fires", input: overdue) == CommandResult { stdout: expected }
-  })
+  expect_output("--trace - --fires", expected, input: overdue)
 }
 
 test "a missed set counts as a timer and as late, but adds no wakeup" with scenarios {
-  expected = """
-    8 timers from the trace, 4 set late, 3 missed
-
-    Wakeups
-    load   unmerged  rounding  tree  fewest  rounding/tree
-    trace         4         4     3       3           1.33
-
-    """
-  with_tool(() => {
-    expect run_command("--trace - --no-timing", input: overdue)
-      == CommandResult { stdout: expected }
-  })
+  expected = trace_report(
+    "8 timers from the trace, 4 set late, 3 missed",
+    "trace         4         4     3       3           1.33",
+  )
+  expect_output("--trace - --no-timing", expected, input: overdue)
 }
 
 test "if every set is missed, the report ends after the wakeups" with scenarios {
   input = "200 set a 100 50\n200 cancel a\n"
-  expected = """
-    1 timer from the trace, 1 set late, 1 missed
-
-    Wakeups
-    load   unmerged  rounding  tree  fewest  rounding/tree
-    trace         0         0     0       0              -
-
-    """
-  with_tool(() => {
-    expect run_command("--trace -", input: input) == CommandResult { stdout: expected }
-    expect run_command("--trace - --fires", input: input)
-      == CommandResult { stdout: "name deadline slack rounding tree\na 100 50 missed missed\n" }
-  })
+  expected = trace_report(
+    "1 timer from the trace, 1 set late, 1 missed",
+    "trace         0         0     0       0              -",
+  )
+  listed = "name deadline slack rounding tree\na 100 50 missed missed\n"
+  expect_output("--trace -", expected, input: input)
+  expect_output("--trace - --fires", listed, input: input)
 }
 
 test "the heading counts each cancel of a name that no earlier line set" with scenarios {
@@ -540,27 +494,18 @@ test "the heading counts each cancel of a name that no earlier line set" with sc
     152 cancel x
 
     """
-  expected = """
-    3 timers from the trace, 1 set late, 1 missed, 3 unmatched cancels
-
-    Wakeups
-    load   unmerged  rounding  tree  fewest  rounding/tree
-    trace         1         1     1       1           1.00
-
-    """
-  with_tool(() => {
-    expect run_command("--trace - --no-timing", input: input) == CommandResult { stdout: expected }
-  })
+  expected = trace_report(
+    "3 timers from the trace, 1 set late, 1 missed, 3 unmatched cancels",
+    "trace         1         1     1       1           1.00",
+  )
+  expect_output("--trace - --no-timing", expected, input: input)
 }
 
 test "a long list is written whole" with scenarios {
   name = "n".repeat(1000)
   input = List.filled_by(150, i => "0 set {name}{i} 00{i} 0\n").join("")
   lines = List.filled_by(150, i => "{name}{i} {i} 0 {i} {i}\n").join("")
-  with_tool(() => {
-    expect run_command("--trace - --fires", input: input)
-      == CommandResult { stdout: "name deadline slack rounding tree\n{lines}" }
-  })
+  expect_output("--trace - --fires", "name deadline slack rounding tree\n{lines}", input: input)
 }
 
 table BadTrace | input: Str                             | message: Str {
@@ -575,17 +520,12 @@ table BadTrace | input: Str                             | message: Str {
 
 test "a bad trace is refused" with scenarios {
   bad = each(BadTrace.all)
-  with_tool(() => {
-    expect run_command("--trace - {each("", "--fires", "--no-timing")}", input: bad.input)
-      == CommandResult { exit_code: 2, stderr: "slack-bench: {bad.message}\n" }
-  })
+  expect_error("--trace - {each("", "--fires", "--no-timing")}", bad.message, input: bad.input)
 }
 
 test "a trace that can't be read is refused" with scenarios {
-  stderr = "slack-bench: the trace can't be read: \"missing.txt\": no such file or folder\n"
-  with_tool(() => {
-    expect run_command("--trace missing.txt") == CommandResult { exit_code: 2, stderr }
-  })
+  message = "the trace can't be read: \"missing.txt\": no such file or folder"
+  expect_error("--trace missing.txt", message)
 }
 
 test "the shape's defaults are the ones that the help gives" with scenarios {
@@ -650,7 +590,5 @@ test "the whole help is as it's meant to be" with scenarios {
       -h, --help
 
     """
-  with_tool(() => {
-    expect run_command(each("--help", "-h")) == CommandResult { stdout: expected }
-  })
+  expect_output(each("--help", "-h"), expected)
 }
