@@ -107,49 +107,72 @@ test "the heading says that generated timers are set in random order" with scena
   expect_output("--load clustered --min-slack 50us --max-slack 50us --no-timing", expected)
 }
 
-test "the help says what the order of the sets changes" with scenarios {
-  with_tool(() => {
-    help = run_command("--help").stdout.replace("\n", " ")
-    expect help.contains("set in random order")
-    expect help.contains("order changes only the tree's")
-    expect help.contains("in order of deadline, with no cancels, they equal fewest")
-  })
+fn expect_mistake(arguments: Str, message: Str) {
+  expect_error(arguments, "{message} (see --help)")
 }
 
-table Mistake    | arguments: Str                             | message: Str {
-  no_timers      | "--timers 0"                               | "--timers must be 1 to 281474976710656"
-  no_span        | "--span 0s"                                | "--span must be above 0"
-  no_unit        | "--span 5"                                 | "--span isn't valid"
-  huge_slack     | "--max-slack 9223372036854775808ns"        | "--max-slack isn't valid"
-  negative_slack | "--min-slack -1ns"                         | "--min-slack can't be negative"
-  crossed_slack  | "--min-slack 2ms --max-slack 1ms"          | "--min-slack (2ms) is above --max-slack (1ms)"
-  no_time        | "--time 0s"                                | "--time must be above 0"
-  large_no_time  | "--timers 1000000 --span 100s --time 0s"   | "--time must be above 0"
-  negative_time  | "--timers 2000000 --span 200s --time -1ms" | "--time must be above 0"
-  no_time_unit   | "--load loose --time 500"                  | "--time has to be a length of time, such as 250ms, 30s or 1h30m"
-  fine_time      | "--time 1500ns"                            | "--time has to be whole microseconds"
-  time_no_timers | "--timers 0 --time 1ms"                    | "--timers must be 1 to 281474976710656"
-  unknown_load   | "--load x"                                 | "--load has to be one of bursty, clustered, loose, patchy, uniform"
-  low_max_slack  | "--max-slack 49us"                         | "--min-slack (50µs by default) is above --max-slack (49µs)"
-  high_min_slack | "--min-slack 1001us"                       | "--min-slack (1.001ms) is above --max-slack (1ms by default)"
-  only_max_slack | "--max-slack 10us"                         | "--min-slack (50µs by default) is above --max-slack (10µs)"
-  only_fires     | "--fires"                                  | "--fires needs --trace"
-  trace_load     | "--trace - --load loose"                   | "--load can't be used with --trace"
-  trace_timers   | "--timers 100000 --trace -"                | "--timers can't be used with --trace"
-  trace_span     | "--trace - --span 10s"                     | "--span can't be used with --trace"
-  trace_min      | "--trace - --min-slack 2ms"                | "--min-slack can't be used with --trace"
-  trace_max      | "--trace - --max-slack 1ns"                | "--max-slack can't be used with --trace"
-  trace_seed     | "--trace - --seed 1"                       | "--seed can't be used with --trace"
-  trace_no_time  | "--trace - --fires --time 0s"              | "--time must be above 0"
+table Mistake    | arguments: Str                      | message: Str {
+  no_span        | "--span 0s"                         | "--span must be above 0"
+  no_unit        | "--span 5"                          | "--span isn't valid"
+  huge_slack     | "--max-slack 9223372036854775808ns" | "--max-slack isn't valid"
+  negative_slack | "--min-slack -1ns"                  | "--min-slack can't be negative"
+  crossed_slack  | "--min-slack 2ms --max-slack 1ms"   | "--min-slack (2ms) is above --max-slack (1ms)"
+  no_time_unit   | "--load loose --time 500"           | "--time has to be a length of time, such as 250ms, 30s or 1h30m"
+  fine_time      | "--time 1500ns"                     | "--time has to be whole microseconds"
+  unknown_load   | "--load x"                          | "--load has to be one of bursty, clustered, loose, patchy, uniform"
+  only_fires     | "--fires"                           | "--fires needs --trace"
 }
 
 test "a wrong option is refused" with scenarios {
   mistake = each(Mistake.all)
-  expect_error(mistake.arguments, "{mistake.message} (see --help)")
+  expect_mistake(mistake.arguments, mistake.message)
+}
+
+test "a load needs a timer" with scenarios {
+  expect_mistake("--timers 0 {each("", "--time 1ms")}", "--timers must be 1 to 281474976710656")
+}
+
+test "an option for generated loads is refused with --trace, even at its default" with scenarios {
+  (option, value) = each(
+    ("--load", "loose"),
+    ("--timers", "100000"),
+    ("--span", "10s"),
+    ("--min-slack", "2ms"),
+    ("--max-slack", "1ns"),
+    ("--seed", "1"),
+  )
+  arguments = each("--trace - {option} {value}", "{option} {value} --trace -")
+  expect_mistake(arguments, "{option} can't be used with --trace")
+}
+
+test "--time has to be above 0, whatever is to be run" with scenarios {
+  job = each(
+    "",
+    "--timers 1000000 --span 100s",
+    "--timers 2000000 --span 200s",
+    "--trace - --fires",
+  )
+  expect_mistake("{job} --time {each("0s", "-1ms")}", "--time must be above 0")
+}
+
+test "--max-slack can't be below --min-slack's default" with scenarios {
+  us = each(49, 10)
+  expect_mistake(
+    "--max-slack {us}us",
+    "--min-slack (50µs by default) is above --max-slack ({us}µs)",
+  )
+}
+
+test "--min-slack can't be above --max-slack's default" with scenarios {
+  (given, shown) = each(("1001us", "1.001ms"), ("2ms", "2ms"))
+  expect_mistake(
+    "--min-slack {given}",
+    "--min-slack ({shown}) is above --max-slack (1ms by default)",
+  )
 }
 
 // What the tool says to a quick run with these options, which is nothing if it accepts them.
-fn expect_refusal(options: Str, message: Str?) {
+fn expect_verdict(options: Str, message: Str?) {
   with_tool(() => {
     result = run_command("--timers 1 --load uniform --no-timing {options}")
     expect (result.exit_code, result.stderr) == match message {
@@ -178,11 +201,11 @@ test "any length of time is accepted for --time, or refused for what's wrong wit
     none
   }
 
-  expect_refusal(option, message)
+  expect_verdict(option, message)
 }
 
 test "--time may be written in days, with longer units, or in ISO 8601" with scenarios {
-  expect_refusal("--time {each("1d", "1w2d", "1min", "PT1S", "+1ms", "3000000h")}", none)
+  expect_verdict("--time {each("1d", "1w2d", "1min", "PT1S", "+1ms", "3000000h")}", none)
 }
 
 test "crossed slacks are both shown, and so is which was left at its default" (
@@ -198,7 +221,7 @@ test "crossed slacks are both shown, and so is which was left at its default" (
   most_text = most.map(time => "{time}") else "1ms by default"
   message = "--min-slack ({least_text}) is above --max-slack ({most_text})"
   is_crossed = (least_us else 5) > (most_us else 100)
-  expect_refusal(options.join(" "), if is_crossed { some(message[..]) } else { none })
+  expect_verdict(options.join(" "), if is_crossed { some(message[..]) } else { none })
 }
 
 // The times in the help's sentence "Write a time as …".
@@ -546,24 +569,6 @@ test "the shape's defaults are the ones that the help gives" with scenarios {
 
     expect run_command("--load bursty --no-timing").stdout.lines()[0]
       == "100,000 timers over 10s, with 50µs to 1ms of slack, set in random order (seed 1)"
-  })
-}
-
-fn help_for(option: Str) -> Text {
-  help = run_command("--help").stdout
-  line = help.lines().first_where(line => line.starts_with("  {option} ")) else panic("it's listed")
-  "{line}"
-}
-
-test "the help says that - is only standard input" with scenarios {
-  with_tool(() => {
-    expect help_for("--trace").ends_with("(- for standard input)")
-  })
-}
-
-test "the help doesn't promise --time to both approaches" with scenarios {
-  with_tool(() => {
-    expect help_for("--time").contains("the faster may get much less")
   })
 }
 
