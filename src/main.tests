@@ -27,6 +27,22 @@ test "the report has a row for each load" with scenarios {
   expect_output("--timers 2000 --span 200ms --seed 7", expected)
 }
 
+test "the default loads have the wakeups that README.md shows" with scenarios {
+  expected = """
+    100,000 timers over 10s, with 50µs to 1ms of slack, set in random order (seed 1)
+
+    Wakeups
+    load       unmerged  rounding    tree  fewest  rounding/tree
+    bursty       99,510       532     403     200           1.32
+    clustered    99,950     1,945   1,916   1,185           1.02
+    loose        99,993     9,486   7,864   5,935           1.21
+    patchy      100,000    25,042  18,308  15,597           1.37
+    uniform     100,000    36,831  25,782  23,022           1.43
+
+    """
+  expect_output("--no-timing", expected)
+}
+
 test "chosen loads run once each, from bursty to uniform" with scenarios {
   expected = """
     1 timer over 1ns, with 0s of slack, set in random order (seed 1)
@@ -72,6 +88,20 @@ test "the heading says that generated timers are set in random order" with scena
 
     """
   expect_output("--load clustered --min-slack 50us --max-slack 50us --no-timing", expected)
+}
+
+test "loads that need 16-byte timers are counted too" with scenarios {
+  expected = """
+    5,000 timers over 5h0m0s, with 1s to 10s of slack, set in random order (seed 3)
+
+    Wakeups
+    load    unmerged  rounding   tree  fewest  rounding/tree
+    loose      5,000       987    684     591           1.44
+    patchy     5,000     2,321  1,630   1,507           1.42
+
+    """
+  shape = "--timers 5000 --span 5h --min-slack 1s --max-slack 10s --seed 3"
+  expect_output("--load patchy --load loose --load patchy {shape} --no-timing", expected)
 }
 
 test "the timings' title says which size of timer a load was timed with" with scenarios {

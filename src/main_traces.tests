@@ -38,6 +38,19 @@ test "--fires lists each set in a file, whatever its lines end with" with scenar
   })
 }
 
+test "--fires leaves out a byte-order mark and leading zeros" with scenarios {
+  input = "\u{feff}0 set far 0300 40\n0 set near 100 020\n0 set wide 50 400\n0 set zero 0 7\n"
+  expected = """
+    name deadline slack rounding tree
+    far 300 40 320 340
+    near 100 20 112 120
+    wide 50 400 256 120
+    zero 0 7 0 7
+
+    """
+  expect_output("--trace - --fires", expected, input: input)
+}
+
 const rearming = """
   0 set early 100 20
   0 cancel ghost
@@ -260,6 +273,42 @@ test "a missed set counts as a timer and as late, but adds no wakeup" with scena
     "trace         4         4     3       3           1.33",
   )
   expect_output("--trace - --no-timing", expected, input: overdue)
+}
+
+test "a timer keeps its own fire times and cancels, however many sets before it were missed"
+    with scenarios {
+  input = """
+    100 set a 10 5
+    100 set b 20 5
+    100 set c 90 40
+    100 set d 200 30
+    101 set a 210 40
+    102 cancel b
+    103 cancel d
+    103 cancel e
+    140 set e 30 5
+    140 set f 135 90
+    141 set b 240 20
+
+    """
+  listed = """
+    name deadline slack rounding tree
+    a 10 5 missed missed
+    b 20 5 missed missed
+    c 90 40 128 130
+    d 200 30 canceled canceled
+    a 210 40 224 225
+    e 30 5 missed missed
+    f 135 90 192 225
+    b 240 20 256 260
+
+    """
+  counted = trace_report(
+    "8 timers from the trace, 5 set late, 3 missed, 1 unmatched cancel",
+    "trace         4         4     3       3           1.33",
+  )
+  expect_output("--trace - --fires", listed, input: input)
+  expect_output("--trace - --no-timing", counted, input: input)
 }
 
 test "if every set is missed, the report ends after the wakeups" with scenarios {
