@@ -13,7 +13,7 @@ fn would_fire(trace: Trace, timer: Size, time: u64) -> Bool {
 
 // Each timer that isn't missed, as it was given, and when it was set.
 fn sets_in(events: [Event]) -> List<(u64, Timer)> {
-  events.filter_map(event => if event is :set(at, timer) and at <= timer.latest() {
+  events.filter_map(event => if event is :set(at, _, timer) and not event.is_missed() {
     some((at, timer))
   } else {
     none
@@ -61,13 +61,13 @@ test "the fewest wakeups match a search of every schedule" (picks: List<(u8, u8,
       timer = Timer { deadline: a % 8, slack: b % (8 - a % 8) }
       set_at = if may_be_late { at % (timer.latest() + 2) } else { 0 }
       if set_at == now {
-        events.push(:set(set_at, timer))
+        events.push(:set(set_at, cancel_times.size, timer))
         if set_at <= timer.latest() { cancel_times.push(set_at + cancel % 12) }
       }
     }
 
-    for timer, at in cancel_times {
-      if at == now { events.push(:cancel(at, timer)) }
+    for name, at in cancel_times {
+      if at == now { events.push(:cancel(at, name)) }
     }
   }
 

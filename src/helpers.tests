@@ -12,13 +12,19 @@ pub fn narrowed(timers: [Timer]) -> (Narrow, List<u64>)? {
   (narrow, timers.map(timer => narrow.pack(timer)))
 }
 
-// A line of a trace. A cancel has its timer's number in place of a name, and a missed set has no
-// number.
-pub type Event = set(at: u64, timer: Timer) | cancel(at: u64, timer: Size)
+// A line of a drawn trace. A name is a number, which is written after an n.
+pub type Event = set(at: u64, name: Int, timer: Timer) | cancel(at: u64, name: Int)
+
+pub fn Event.is_set(self) -> Bool { self is :set(_, _, _) }
+pub fn Event.is_late(self) -> Bool { self is :set(at, _, timer) and timer.deadline < at }
+
+pub fn Event.is_missed(self) -> Bool {
+  self is :set(at, _, timer) and timer.deadline + timer.slack < at
+}
 
 // Events for timers that are due within `reach` of when they're set, or else are late, and may be
 // missed. At each step, time moves on by up to `pace`, and then one timer is set or else a recent
-// one is canceled.
+// one is canceled. A timer is named by its number, so no set cancels one.
 pub fn random_events(
   seed: u64,
   steps: Size,
@@ -42,7 +48,7 @@ pub fn random_events(
         rng.between(0, reach)
       }
 
-      events.push(:set(now, Timer { deadline: u64(Int(now) + due_in), slack: u64(slack) }))
+      events.push(:set(now, sets, Timer { deadline: u64(Int(now) + due_in), slack: u64(slack) }))
       if due_in + slack >= 0 { sets += 1 }
     }
   }
@@ -50,22 +56,34 @@ pub fn random_events(
   events
 }
 
-pub fn trace_from(events: [Event]) -> Trace {
-  var trace = Trace.new()
-  for event in events {
-    match event {
-      :set(at, timer) => {
-        trace.advance(at)
-        _ = trace.set("t", timer)
-      }
-      :cancel(at, timer) => {
-        trace.advance(at)
-        trace.cancel(timer)
-      }
-    }
+// Crowded events for a few names. A timer's window may be ahead of its set, around it or behind it.
+pub fn crowded_events(picks: [(u8, u8, u8, u8)]) -> List<Event> {
+  var events = List<Event>(), at: u64 = 20
+  for (wait, pick, due, slack) in picks {
+    at += wait % 4
+    timer = Timer { deadline: at - 20 + due % 40, slack: slack % 12 }
+    events.push(if pick % 4 == 3 { :cancel(at, pick % 5) } else { :set(at, pick % 5, timer) })
   }
 
-  trace
+  events
+}
+
+// The events with a cancel of its name in place of each missed set.
+pub fn canceling_missed(events: [Event]) -> List<Event> {
+  events.map(event => if event is :set(at, name, _) and event.is_missed() {
+    Event.cancel(at, name)
+  } else {
+    event
+  })
+}
+
+pub fn trace_from(events: [Event]) -> Trace {
+  lines = events.map(event => match event {
+    :set(at, name, timer) => "{at} set n{name} {timer.deadline} {timer.slack}"
+    :cancel(at, name) => "{at} cancel n{name}"
+  })
+
+  trace_of(lines.join("\n"))
 }
 
 pub fn trace_of(text: [u8]) -> Trace {

@@ -1,5 +1,5 @@
 import random
-import ./helpers { Event, narrowed, random_events, trace_from, trace_of }
+import ./helpers { Event, crowded_events, narrowed, random_events, trace_from, trace_of }
 import ./layout { Wide }
 import ./loads { Load, Shape }
 import ./trace { Trace }
@@ -16,8 +16,9 @@ fn fire_times(trace: Trace) -> List<u64?> {
 
 fn replayed(lines: [Str]) -> List<u64?> { fire_times(trace_of(lines.join("\n"))) }
 
-// The ticket's rules with no tree. It keeps the waiting groups, and fires each as time passes it.
-type Model { waiting: List<Waiting> = [], fired: List<u64?> = [] }
+// A replay with no tree, by the rules that README.md gives for traces. It keeps the waiting groups,
+// and fires each as time passes it.
+type Model { waiting: List<Waiting> = [], fired: List<u64?> = [], latest: Map<Int, Size> = Map() }
 data Waiting { start: u64, end: u64, timers: List<Size> }
 
 fn Model.fire_before(edit self, time: i128) {
@@ -30,8 +31,8 @@ fn Model.fire_before(edit self, time: i128) {
 }
 
 // A late timer is taken as it's given, since every group that it could join too early has fired.
-fn Model.set(edit self, now: u64, timer: Timer) {
-  @fire_before(now)
+fn Model.set(edit self, now: u64, name: Int, timer: Timer) {
+  @cancel(now, name)
   if timer.deadline + timer.slack < now { return }  // It's missed, so it joins no group.
   at = @waiting.partition_point(group => group.end < timer.deadline)
   if at == @waiting.size or @waiting[at].start > timer.latest() {
@@ -42,11 +43,13 @@ fn Model.set(edit self, now: u64, timer: Timer) {
   group.start = max(group.start, timer.deadline)
   group.end = min(group.end, timer.latest())
   group.timers.push(@fired.size)
+  @latest[name] = @fired.size
   @fired.push(none)
 }
 
-fn Model.cancel(edit self, now: u64, canceled: Size) {
+fn Model.cancel(edit self, now: u64, name: Int) {
   @fire_before(now)
+  canceled = @latest.get(name) else return
   at = @waiting.find_where(group => group.timers.has(canceled)) else return
   @waiting[at].timers.retain(timer => timer != canceled)
   if @waiting[at].timers.is_empty() { _ = @waiting.remove(at) }
@@ -56,8 +59,8 @@ fn model(events: [Event]) -> List<u64?> {
   var model = Model {}
   for event in events {
     match event {
-      :set(at, timer) => model.set(at, timer)
-      :cancel(at, timer) => model.cancel(at, timer)
+      :set(at, name, timer) => model.set(at, name, timer)
+      :cancel(at, name) => model.cancel(at, name)
     }
   }
 
@@ -114,6 +117,11 @@ test "matches the model on crowded traces" (seed: u64, steps: u8, bits: u8) {
   expect fire_times(trace_from(events)) == model(events)
 }
 
+test "matches the model when names are set again" (picks: List<(u8, u8, u8, u8)>) {
+  events = crowded_events(picks)
+  expect fire_times(trace_from(events)) == model(events)
+}
+
 test "matches the model when the tree has several levels" {
   (max_slack, late_percent) = each((0, 0), (30, 0), (30, 40))
   events =
@@ -126,13 +134,13 @@ test "matches the model when whole branches are emptied and filled again" (seed:
   for _ in 0..3 {
     for _ in 0..400 {
       timer = Timer { deadline: u64(rng.below(9000)), slack: u64(rng.below(8)) }
-      events.push(:set(0, timer))
+      events.push(:set(0, deadlines.size, timer))
       deadlines.push(timer.deadline)
     }
 
     (from, to) = (rng.below(3000), rng.between(5000, 12_000))
-    for timer, deadline in deadlines {
-      if from <= deadline <= to { events.push(:cancel(0, timer)) }
+    for name, deadline in deadlines {
+      if from <= deadline <= to { events.push(:cancel(0, name)) }
     }
   }
 

@@ -1,9 +1,8 @@
-import ./helpers { Event, trace_from, trace_of }
+import ./helpers { Event, canceling_missed, crowded_events, trace_from, trace_of }
 import ./layout { Wide }
 import ./load_bench
 import ./loads { Load }
 import ./measurement { Timings }
-import ./timer { Timer }
 import ./trace_bench
 import ./wakeups { Counts }
 
@@ -138,33 +137,6 @@ test "a row's ratio always agrees with its two timings" (rounds: RoundTimes) {
   expect ratio.ends_with("slower") == (rounding > tree)
 }
 
-// A line of a trace, which is a cancel if it has no timer.
-data Line { at: u64, name: Text, timer: Timer? }
-
-fn Line.is_late(self) -> Bool { @timer is some(timer) and timer.deadline < @at }
-fn Line.is_missed(self) -> Bool { @timer is some(timer) and timer.deadline + timer.slack < @at }
-
-// Crowded lines for a few names. A timer's window may be ahead of its set, around it or behind it.
-fn lines_from(picks: [(u8, u8, u8, u8)]) -> List<Line> {
-  var lines = List<Line>(), at: u64 = 20
-  for (wait, name, due, slack) in picks {
-    at += wait % 4
-    timer = Timer { deadline: at - 20 + due % 40, slack: slack % 12 }
-    lines.push(Line { at, name: "n{name % 5}", timer: if name % 4 == 3 { none } else { timer } })
-  }
-
-  lines
-}
-
-fn read_lines(lines: [Line]) -> Trace {
-  texts = lines.map(line => match line.timer {
-    some(timer) => "{line.at} set {line.name} {timer.deadline} {timer.slack}"
-    none => "{line.at} cancel {line.name}"
-  })
-
-  trace_of(texts.join("\n"))
-}
-
 // What --fires lists, without its heading.
 fn listed(trace: Trace) -> List<Text> {
   var output = List<u8>()
@@ -175,20 +147,14 @@ fn listed(trace: Trace) -> List<Text> {
 test "a missed set is listed in its place, and otherwise does what a cancel of its name would" (
   picks: List<(u8, u8, u8, u8)>,
 ) {
-  lines = lines_from(picks)
-  trace = read_lines(lines)
-  with_cancels = read_lines(lines.map(line => if line.is_missed() {
-    Line { ..line, timer: none }
-  } else {
-    line
-  }))
-
+  events = crowded_events(picks)
+  (trace, with_cancels) = (trace_from(events), trace_from(canceling_missed(events)))
   expect trace_bench.measure(trace, none) == trace_bench.measure(with_cancels, none)
 
   var expected = listed(with_cancels)
-  for at, line in lines.filter(line => line.timer is not none) {
-    if line.is_missed() and line.timer is some(timer) {
-      expected.insert(at, "{line.name} {timer.deadline} {timer.slack} missed missed")
+  for at, event in events.filter(event => event.is_set()) {
+    if event is :set(_, name, timer) and event.is_missed() {
+      expected.insert(at, "n{name} {timer.deadline} {timer.slack} missed missed")
     }
   }
 
@@ -196,17 +162,18 @@ test "a missed set is listed in its place, and otherwise does what a cancel of i
 }
 
 test "a trace's heading has each count that isn't 0, in order" (picks: List<(u8, u8, u8, u8)>) {
-  lines = lines_from(picks)
-  sets = lines.count(line => line.timer is not none)
+  events = crowded_events(picks)
+  sets = events.count(event => event.is_set())
   var unmatched = 0
-  for at, line in lines {
-    was_set = lines[..at].any(earlier => earlier.name == line.name and earlier.timer is not none)
-    if line.timer is none and not was_set { unmatched += 1 }
+  for at, event in events {
+    :cancel(_, name) = event else continue
+    was_set = events[..at].any(earlier => earlier is :set(_, other, _) and other == name)
+    if not was_set { unmatched += 1 }
   }
 
   counts = [
-    (lines.count(line => line.is_late()), "set late"),
-    (lines.count(line => line.is_missed()), "missed"),
+    (events.count(event => event.is_late()), "set late"),
+    (events.count(event => event.is_missed()), "missed"),
     (unmatched, if unmatched == 1 { "unmatched cancel" } else { "unmatched cancels" }),
   ]
   var expected = "{sets} timer{if sets == 1 { "" } else { "s" }} from the trace"
@@ -214,7 +181,7 @@ test "a trace's heading has each count that isn't 0, in order" (picks: List<(u8,
     if count > 0 { expected.add(", {count} {words}") }
   }
 
-  trace = read_lines(lines)
+  trace = trace_from(events)
   expect trace_text(trace, trace_bench.measure(trace, none)).lines()[0] == expected
 }
 
@@ -237,7 +204,7 @@ test "a load's report names its order, which only changes the tree's wakeups" (
 
   // Set in order of deadline, the same timers cost the tree no more than the best schedule.
   in_order = loads.generate(Wide {}, load, shape).sorted_by(timer => timer.deadline)
-  trace = trace_from(in_order.map(timer => Event.set(0, timer)))
+  trace = trace_from(List.filled_by(in_order.size, i => Event.set(0, i, in_order[i])))
   replayed = trace_bench.measure(trace, none)
   expect replayed.counts == rows[0].counts and replayed.tree_wakeups == replayed.counts.fewest
 }
