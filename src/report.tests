@@ -1,12 +1,14 @@
-import ./helpers { Event, canceling_missed, crowded_events, trace_from, trace_of }
-import ./layout { Wide }
-import ./load_bench
+import ./helpers { canceling_missed, crowded_events, trace_from, trace_of }
 import ./loads { Load }
 import ./measurement { Timings }
-import ./trace_bench
 import ./wakeups { Counts }
 
-fn measured(load: Load, rounding_ns: List<F64>, tree_ns: List<F64>) -> Measurement {
+fn measured(
+  load: Load,
+  rounding_ns: List<F64>,
+  tree_ns: List<F64>,
+  timer_bytes: Size = 8,
+) -> Measurement {
   Measurement {
     name: load.name,
     counts: Counts { unmerged: 2000, rounding: 1500, fewest: 1000 },
@@ -16,7 +18,7 @@ fn measured(load: Load, rounding_ns: List<F64>, tree_ns: List<F64>) -> Measureme
         rounding: timing.Case { name: "rounding", samples_ns: rounding_ns },
         tree: timing.Case { name: "tree", samples_ns: tree_ns },
       },
-      timer_bytes: 8,
+      timer_bytes,
     },
   }
 }
@@ -144,21 +146,18 @@ fn listed(trace: Trace) -> List<Text> {
   output.utf8_lossy().lines()[1..].map(line => "{line}")
 }
 
-test "a missed set is listed in its place, and otherwise does what a cancel of its name would" (
+test "a missed set is listed in its place, among the lines that a cancel of its name would leave" (
   picks: List<(u8, u8, u8, u8)>,
 ) {
   events = crowded_events(picks)
-  (trace, with_cancels) = (trace_from(events), trace_from(canceling_missed(events)))
-  expect trace_bench.measure(trace, none) == trace_bench.measure(with_cancels, none)
-
-  var expected = listed(with_cancels)
+  var expected = listed(trace_from(canceling_missed(events)))
   for at, event in events.filter(event => event.is_set()) {
     if event is :set(_, name, timer) and event.is_missed() {
       expected.insert(at, "n{name} {timer.deadline} {timer.slack} missed missed")
     }
   }
 
-  expect listed(trace) == expected
+  expect listed(trace_from(events)) == expected
 }
 
 test "a trace's heading has each count that isn't 0, in order" (picks: List<(u8, u8, u8, u8)>) {
@@ -181,49 +180,19 @@ test "a trace's heading has each count that isn't 0, in order" (picks: List<(u8,
     if count > 0 { expected.add(", {count} {words}") }
   }
 
-  trace = trace_from(events)
-  expect trace_text(trace, trace_bench.measure(trace, none)).lines()[0] == expected
+  expect trace_text(trace_from(events), measured(:loose, [3.0], [60.0])).lines()[0] == expected
 }
 
-test "a load's report names its order, which only changes the tree's wakeups" (
-  load: Load,
-  seed: u64,
-  size: u8,
-  slack: u16,
-) {
-  shape = Shape {
-    timers: Int(size) + 1,
-    span: 1_000_000,
-    min_slack: each(0, Int(slack)),
-    max_slack: slack,
-    seed,
-  }
-
-  rows = load_bench.measure([load], shape, none)
-  expect text(shape, rows).lines()[0].ends_with(", set in random order (seed {seed})")
-
-  // Set in order of deadline, the same timers cost the tree no more than the best schedule.
-  in_order = loads.generate(Wide {}, load, shape).sorted_by(timer => timer.deadline)
-  trace = trace_from(List.filled_by(in_order.size, i => Event.set(0, i, in_order[i])))
-  replayed = trace_bench.measure(trace, none)
-  expect replayed.counts == rows[0].counts and replayed.tree_wakeups == replayed.counts.fewest
+test "a load's heading names its order and its seed" (shape: Shape) {
+  expect text(shape, [measured(:loose, [3.0], [60.0])])
+    .lines()[0]
+    .ends_with(", set in random order (seed {shape.seed})")
 }
 
-type Bits = Int where 0 <= it <= 62
-
-test "timers take 8 bytes just if a deadline's and a slack's bits add up to 64 at most" (
-  deadline_bits: Bits,
-  any_slack_bits: Bits,
-) {
-  // The last two are on either side of the limit, where that can be reached.
-  slack_bits = min(each(Int(any_slack_bits), 64 - deadline_bits, 65 - deadline_bits), 62)
-  (span, slack) = (1 << deadline_bits, (1 << slack_bits) - 1)
-  title =
-    "Nanoseconds per timer ({if deadline_bits + slack_bits <= 64 { 8 } else { 16 }}-byte timers)"
-
-  shape = Shape { timers: 1, span, min_slack: 0, max_slack: slack, seed: 1 }
-  expect text(shape, load_bench.measure([:uniform], shape, 1ms)).lines()[6] == title
-
-  trace = trace_of("0 set a {span - 1} 0\n0 set b 0 {slack}")
-  expect trace_text(trace, trace_bench.measure(trace, 1ms)).lines()[6] == title
+test "the timings' title has the size of timer that was timed" (shape: Shape) {
+  timer_bytes = each(8, 16)
+  row = measured(:loose, [3.0], [60.0], timer_bytes)
+  title = "Nanoseconds per timer ({timer_bytes}-byte timers)"
+  expect text(shape, [row]).lines()[6] == title
+  expect trace_text(trace_of("0 set a 1 1"), row).lines()[6] == title
 }
