@@ -2,17 +2,34 @@
 # Replays traces of millions of lines through the built program, $PROGRAM.
 set -eu
 
+# Prints two million random events, from the time START on. Each comes less than GAP after the last,
+# and is for one of NAMES names. A fifth of them are cancels, and the rest are sets. SET is awk code
+# that chooses a set's deadline and slack, and CANCEL, if it's given, may change a cancel's name.
+#
+# Usage: random_trace START GAP NAMES SET [CANCEL]
+random_trace() {
+  awk -v now="$1" -v gap="$2" -v names="$3" '
+    function below(n) { state = state * 48271 % 2147483647; return state % n }
+    function choose_timer() { '"$4"' }
+    function change_name() { '"${5-}"' }
+    BEGIN {
+      state = 1
+      for (i = 0; i < 2000000; i++) {
+        now += below(gap); name = "conn" below(names)
+        if (below(5) == 0) {
+          change_name()
+          printf "%.0f cancel %s\n", now, name
+        } else {
+          choose_timer()
+          printf "%.0f set %s %.0f %d\n", now, name, deadline, slack
+        }
+      }
+    }'
+}
+
 # Half a minute of a server's timeouts. Each event cancels or re-arms one of 20,000 connections.
-awk 'function below(n) { state = state * 48271 % 2147483647; return state % n }
-  BEGIN {
-    state = 1
-    for (i = 0; i < 2000000; i++) {
-      now += below(30000); name = "conn" below(20000)
-      if (below(5) == 0) { printf "%.0f cancel %s\n", now, name; continue }
-      deadline = now + below(1000000000)
-      printf "%.0f set %s %.0f %d\n", now, name, deadline, 50000 + below(950000)
-    }
-  }' > server
+random_trace 0 30000 20000 \
+  'deadline = now + below(1000000000); slack = 50000 + below(950000)' > server
 
 # These counts are from a separate, plain model.
 "$PROGRAM" --trace server > report
@@ -46,16 +63,8 @@ reported=$(tr -d , < report | awk 'NR == 1 { sets = $1 } NR == 5 { print sets, 0
 [ "$listed" = "$reported" ] || { echo "--fires gives $listed, and the report $reported"; exit 1; }
 
 # A loop that often falls behind, so that a third of its timers are late.
-awk 'function below(n) { state = state * 48271 % 2147483647; return state % n }
-  BEGIN {
-    state = 1; now = 1000000
-    for (i = 0; i < 2000000; i++) {
-      now += below(30000); name = "conn" below(200)
-      if (below(5) == 0) { printf "%.0f cancel %s\n", now, name; continue }
-      slack = below(200000)
-      printf "%.0f set %s %.0f %d\n", now, name, now - slack + below(300000), slack
-    }
-  }' > behind
+random_trace 1000000 30000 200 \
+  'slack = below(200000); deadline = now - slack + below(300000)' > behind
 
 # These counts are from a separate, plain model too.
 "$PROGRAM" --trace behind > report
@@ -77,15 +86,9 @@ grep ' set ' behind | paste -d ' ' - fires | awk '
 
 # Repeating timers on a loop that's so far behind that most sets are missed. A few cancels misspell
 # their names.
-awk 'function below(n) { state = state * 48271 % 2147483647; return state % n }
-  BEGIN {
-    state = 1; now = 1000000
-    for (i = 0; i < 2000000; i++) {
-      now += below(3000); name = "tick" below(200)
-      if (below(5) == 0) { printf "%.0f cancel %s\n", now, below(100) ? name : toupper(name); continue }
-      printf "%.0f set %s %.0f %d\n", now, name, now - 1000000 + below(1300000), below(200000)
-    }
-  }' > overdue
+random_trace 1000000 3000 200 \
+  'deadline = now - 1000000 + below(1300000); slack = below(200000)' \
+  'if (below(100) == 0) name = toupper(name)' > overdue
 
 # The heading has the counts that awk finds.
 "$PROGRAM" --trace overdue > report
