@@ -3,15 +3,11 @@ part proofs/coalescing
 
 import cpu/simd512
 import ./layout { Layout, holds, unpacked }
+import ./read_ahead { ReadAhead, batch_size }
 import ./span { Span, are_apart }
 import ./timer { Timer, is_in_window }
 import ./wakeups { different }
-import ./window_tree { WindowTree, first_leaf }
-
-// A large tree mostly waits for memory. So leaves are looked up for a batch of timers at once, and
-// each is prefetched some timers before its turn. That changes no timer's group.
-pub const batch_size = 64
-pub const lead = 8
+import ./window_tree { WindowTree }
 
 // The policy, with no tree. A timer joins the earliest group whose window overlaps its own, or else
 // starts a group. Groups are positions in `windows`.
@@ -115,26 +111,20 @@ pub simd fn schedule<L: Layout>(layout: L, timers: [L.Packed]) -> Schedule {
   var times = List<u64>()
   times.reserve(timers.size)
 
-  // The leaves for the timers from `start` on.
-  var guesses: [Size; batch_size + lead] = [first_leaf; batch_size + lead]
+  var guesses = ReadAhead.new()
   for start in 0..timers.size by batch_size {
     invariant tree.is_valid() and tree.layout == layout and times.size == start
     invariant have_joined(all, times, tree.windows)
-    invariant are_guesses(tree, all, start, guesses[..lead])
+    invariant guesses.is_at(tree, timers, start - batch_size)
 
-    rest = timers[start..]
-    ahead = rest[min(lead, rest.size)..].first_items(batch_size)
-    tree.find_leaves(ahead, edit guesses[lead..lead + ahead.size])
-    for i, timer in rest.first_items(batch_size) {
+    for i, timer in guesses.next_batch(tree, timers, start) {
       invariant tree.is_valid() and tree.layout == layout and times.size == start + i
       invariant have_joined(all, times, tree.windows)
-      invariant are_guesses(tree, all, start, guesses)
+      invariant guesses.is_at(tree, timers, start)
 
-      tree.prefetch(guesses[i + lead])
-      times.push(u64(join_group(edit tree, layout.unpack(timer), guesses[i])))
+      leaf_guess = guesses.leaf_for(tree, i)
+      times.push(u64(join_group(edit tree, layout.unpack(timer), leaf_guess)))
     }
-
-    guesses.copy_items(batch_size, 0, lead)
   }
 
   ends = tree.ends()

@@ -3,8 +3,9 @@
 part proofs/replay
 
 import cpu/simd512
-import ./coalescing { are_guesses, batch_size, group_for, join_group, joined, lead }
+import ./coalescing { group_for, join_group, joined }
 import ./layout { Layout, holds, unpacked }
+import ./read_ahead { ReadAhead, batch_size }
 import ./span { Span, no_times }
 import ./timer { Timer, is_in_window }
 import ./trace { Cancel, are_cancels_for, is_canceled_by, outcomes }
@@ -155,27 +156,21 @@ pub simd fn due_times<L: Layout>(layout: L, timers: [L.Packed], cancels: [Cancel
   var replay = Replay<L> { tree: WindowTree.new(layout) }
   replay.timer_groups.reserve(timers.size)
 
-  // It reads ahead just as `coalescing.schedule` does, so that their timings can be compared.
-  var guesses: [Size; batch_size + lead] = [first_leaf; batch_size + lead]
+  var guesses = ReadAhead.new()
   for start in 0..timers.size by batch_size {
     invariant replay.is_valid(all, cancels) and replay.has_caught_up(cancels)
     invariant replay.tree.layout == layout and replay.timer_groups.size == start
-    invariant are_guesses(replay.tree, all, start, guesses[..lead])
+    invariant guesses.is_at(replay.tree, timers, start - batch_size)
 
-    rest = timers[start..]
-    ahead = rest[min(lead, rest.size)..].first_items(batch_size)
-    replay.tree.find_leaves(ahead, edit guesses[lead..lead + ahead.size])
-    for i, timer in rest.first_items(batch_size) {
+    for i, timer in guesses.next_batch(replay.tree, timers, start) {
       invariant replay.is_valid(all, cancels) and replay.has_caught_up(cancels)
       invariant replay.tree.layout == layout and replay.timer_groups.size == start + i
-      invariant are_guesses(replay.tree, all, start, guesses)
+      invariant guesses.is_at(replay.tree, timers, start)
 
-      replay.tree.prefetch(guesses[i + lead])
-      replay.set(layout.unpack(timer), guesses[i], proof_only(all), proof_only(cancels))
+      leaf_guess = guesses.leaf_for(replay.tree, i)
+      replay.set(layout.unpack(timer), leaf_guess, proof_only(all), proof_only(cancels))
       replay.catch_up(cancels, proof_only(all))
     }
-
-    guesses.copy_items(batch_size, 0, lead)
   }
 
   spec policy = policy_after(all, cancels, all.size, cancels.size)

@@ -19,18 +19,6 @@ spec fn have_joined(timers: [Timer], groups: [u64], windows: [Span]) -> Bool {
     }
 }
 
-// There's a good guess for each timer from `start` on, as far as the guesses go.
-pub spec fn are_guesses<L: Layout>(
-  tree: WindowTree<L>,
-  timers: [Timer],
-  start: Size,
-  guesses: [Size],
-) -> Bool {
-  every i in 0..guesses.size {
-    if start + i < timers.size { tree.is_guess_for(guesses[i], timers[start + i].deadline) }
-  }
-}
-
 // No two groups end together, and each has a timer that fires then.
 proof fn one_wakeup_each(
   timers: [Timer],
