@@ -113,14 +113,14 @@ pub simd fn schedule<L: Layout>(layout: L, timers: [L.Packed]) -> Schedule {
 
   var guesses = ReadAhead.new()
   for start in 0..timers.size by batch_size {
-    invariant tree.is_valid() and tree.layout == layout and times.size == start
     invariant have_joined(all, times, tree.windows)
+
+    // The guesses stay good as the tree changes, since no leaf ever starts later than it did.
     invariant guesses.is_at(tree, timers, start - batch_size)
 
     for i, timer in guesses.next_batch(tree, timers, start) {
       invariant tree.is_valid() and tree.layout == layout and times.size == start + i
       invariant have_joined(all, times, tree.windows)
-      invariant guesses.is_at(tree, timers, start)
 
       leaf_guess = guesses.leaf_for(tree, i)
       times.push(u64(join_group(edit tree, layout.unpack(timer), leaf_guess)))

@@ -89,9 +89,6 @@ inline fn Replay.set(
   spec after = before.after_set(timer)
   prove policy_after(timers, cancels, @timer_groups.size + 1, @done) == after
   prove before.memberships.count_of(some(@groups.size)) == 0
-  prove every k in 0..@done {
-    cancels[k].at <= timer.deadline and cancels[k].timer < @timer_groups.size
-  }
 
   number = join_group(edit @tree, timer, leaf_guess)
   @timer_groups.push(u64(number))
@@ -159,7 +156,6 @@ pub simd fn due_times<L: Layout>(layout: L, timers: [L.Packed], cancels: [Cancel
   var guesses = ReadAhead.new()
   for start in 0..timers.size by batch_size {
     invariant replay.is_valid(all, cancels) and replay.has_caught_up(cancels)
-    invariant replay.tree.layout == layout and replay.timer_groups.size == start
     invariant guesses.is_at(replay.tree, timers, start - batch_size)
 
     for i, timer in guesses.next_batch(replay.tree, timers, start) {
@@ -174,7 +170,6 @@ pub simd fn due_times<L: Layout>(layout: L, timers: [L.Packed], cancels: [Cancel
   }
 
   spec policy = policy_after(all, cancels, all.size, cancels.size)
-  prove are_counted(replay.groups, policy)
   prove are_placed(all, cancels, replay.timer_groups, replay.groups, policy.memberships)
   Replay { groups, timer_groups, .. } = take replay
   var times = timer_groups

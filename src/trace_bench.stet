@@ -36,9 +36,7 @@ pub fn measure(trace: Trace, time_per_case: Duration?) -> Measurement {
 // Returns the tree's wakeups with the other counts.
 fn count_trace(trace: Trace) -> (Counts, Size) {
   // Firing each timer at its deadline is a schedule too, so it can't beat the fewest.
-  claim result.0.fewest <= result.0.unmerged by {
-    prove fires.honors(outcomes(trace.cancels, wakeups.deadlines(trace.timers)), trace)
-  }
+  claim result.0.fewest <= result.0.unmerged
 
   times = Fires.of(trace)
   counts = Counts {

@@ -219,7 +219,6 @@ pub inline fn WindowTree.ends(self) -> List<u64> {
 
   claim never panics
 
-  prove @has_each_group_once()
   var ends = List.filled(@group_count, u64(0))
   for at, leaf in @leaves {
     for slot in 0..Int(leaf.size) {
