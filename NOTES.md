@@ -44,14 +44,28 @@ window ends before its AT is missed.
 - Loads are timed one after another, never side by side.
 - A round is whole passes over the load, so 100 rounds can add up to less than `--time`, and six to
   more.
+- A row's ratio is taken before its timings are rounded for printing. It's `not clear` if, round by
+  round, the two are typically within 5%, or too many rounds point the other way. A tie is
+  `not clear (1.00x)`.
+- `rounding/tree` is `-` if the tree has no wakeups.
+- A load or a trace of 2^32 timers or more gets 16-byte ones. In choosing the size, a late timer
+  counts as its AT and the slack that it has left, and a missed set doesn't count.
+- A trace's timings are per set that isn't missed, and if every set is missed, the report ends after
+  the wakeups. The tree's includes each timer's first cancel, and a count of each group's timers, so
+  it's a little higher than for a load even with no cancels.
+- Nothing is timed for firing, so a group that has fired stays in the tree. No timer can join it.
 - A trace's lines are bytes, so a name needn't be UTF-8. A CR is part of its field unless an LF
   follows. A byte-order mark at the very start is skipped.
 - A number in a trace may have leading zeros, which `--fires` leaves out. It can't have a sign.
+- `--fires` lists a late set's DEADLINE and SLACK as the trace gave them. The heading counts it as
+  late even if it's canceled.
+- A missed set stays missed if it's canceled later, and that cancel isn't unmatched. The heading
+  counts the set as a timer, as late and as missed.
 - An unmatched cancel is still an event, so no later AT may be below its own. `--fires` has no
   heading to count it in.
 - An option that only shapes generated loads is refused with `--trace` even at its default value.
 - `--time` is still checked with `--no-timing` or `--fires`, and then has no effect. Nor has
   `--no-timing` with `--fires`.
-- The exit code is 2 for a wrong option or trace, 1 if the output can't be written, and 102 if the
-  system refuses the memory for the timers. A load or a trace that's just too large may be killed by
-  the system instead.
+- The exit code is 2 for a wrong option or trace, 1 if the report or the list can't be written, and
+  102 if the system refuses the memory for the timers. A load or a trace that's just too large may
+  be killed by the system instead.
